@@ -1,0 +1,132 @@
+// Decides which of two people was born first, or that the records don't say.
+
+pub table Sex | letter: Str {
+  male        | "M"
+  female      | "F"
+}
+
+pub type Month = Int where 1 <= it <= 12
+
+// Any month may have any of these days, since a book may keep the lunar calendar.
+pub type Day = Int where 1 <= it <= 31
+
+// A date, as far as it's known.
+pub type BirthDate = in_year(Int) | in_month(Int, Month) | on_day(Int, Month, Day)
+
+// 1 is a father's first son, or his first daughter. Sons and daughters are counted apart.
+pub type Rank = Int where it >= 1
+
+// What's known of a birth. `father` only tells one father from another, and has no order.
+pub data Birth { sex: Sex, father: Size?, rank: Rank?, date: BirthDate? }
+
+pub type Seniority = elder | younger
+
+// Reads 1902, 1902-03 or 1902-03-15.
+pub fn BirthDate.parse(text: Str) -> BirthDate? {
+  var parts = List<Int>()
+  for part in text.split('-') { parts.push(try Int.of(try part.parse_digits(10))) }
+
+  match parts {
+    [year] => :in_year(year)
+    [year, month] => :in_month(year, try Month.of(month))
+    [year, month, day] => :on_day(year, try Month.of(month), try Day.of(day))
+    else => none
+  }
+}
+
+// A year, a month and a day.
+pub type FullDate = (Int, Int, Int)
+
+// The first day that the date could stand for.
+pub table earliest(date: BirthDate) -> FullDate {
+  :in_year(year)            => (year, 1, 1)
+  :in_month(year, month)    => (year, month, 1)
+  :on_day(year, month, day) => (year, month, day)
+}
+
+table latest(date: BirthDate) -> FullDate {
+  :in_year(year)            => (year, 12, 31)
+  :in_month(year, month)    => (year, month, 31)
+  :on_day(year, month, day) => (year, month, day)
+}
+
+spec fn could_be(date: BirthDate, actual: FullDate) -> Bool {
+  match date {
+    :in_year(year) => actual.0 == year and 1 <= actual.1 <= 12 and 1 <= actual.2 <= 31
+    :in_month(year, month) => actual.0 == year and actual.1 == month and 1 <= actual.2 <= 31
+    :on_day(year, month, day) => actual.0 == year and actual.1 == month and actual.2 == day
+  }
+}
+
+pub fn BirthDate.is_surely_before(self, other: BirthDate) -> Bool {
+  // If it's true, it holds however the missing months and days are filled in.
+  claim every first: FullDate, second: FullDate {
+    if result and could_be(self, first) and could_be(other, second) { first < second }
+  }
+
+  // If it's false, they can be filled in so that it doesn't hold.
+  claim if not result {
+    could_be(self, latest(self))
+      and could_be(other, earliest(other))
+      and latest(self) >= earliest(other)
+  }
+
+  latest(self) < earliest(other)
+}
+
+spec fn dated_before(a: Birth, b: Birth) -> Bool {
+  a.date is some(first) and b.date is some(second) and first.is_surely_before(second)
+}
+
+spec fn ranked_before(a: Birth, b: Birth) -> Bool {
+  a.father is not none
+    and a.father == b.father
+    and a.sex == b.sex
+    and a.rank is some(first)
+    and b.rank is some(second)
+    and first < second
+}
+
+// Says whether `relative` is elder or younger than `other`, and is none if that's unknown.
+// A book whose dates and ranks disagree is refused as it's read.
+pub fn seniority(relative: Birth, other: Birth) -> Seniority? {
+  // Nothing is guessed, and nothing that the two records show is left out.
+  claim if result == :elder {
+    dated_before(relative, other) or ranked_before(relative, other)
+  }
+
+  claim if result == :younger {
+    dated_before(other, relative) or ranked_before(other, relative)
+  }
+
+  claim if result is none {
+    not dated_before(relative, other)
+      and not ranked_before(relative, other)
+      and not dated_before(other, relative)
+      and not ranked_before(other, relative)
+  }
+
+  by_date(relative, other) else by_rank(relative, other)
+}
+
+fn by_date(relative: Birth, other: Birth) -> Seniority? {
+  date = try relative.date
+  other_date = try other.date
+  if date.is_surely_before(other_date) { return :elder }
+  if other_date.is_surely_before(date) { return :younger }
+  none
+}
+
+fn by_rank(relative: Birth, other: Birth) -> Seniority? {
+  if relative.father is none or relative.father != other.father { return none }
+  if relative.sex != other.sex { return none }
+
+  rank = try relative.rank
+  other_rank = try other.rank
+  if rank < other_rank { :elder } else if rank > other_rank { :younger } else { none }
+}
+
+// Two people never each call the other elder, and if one is elder, the other is younger.
+pub proof fn seniority_is_mutual(a: Birth, b: Birth) {
+  claim (seniority(a, b) == :elder) == (seniority(b, a) == :younger)
+}

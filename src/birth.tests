@@ -1,0 +1,31 @@
+expect BirthDate.parse("1902") == :in_year(1902)
+expect BirthDate.parse("1902-03") == :in_month(1902, 3)
+expect BirthDate.parse("1902-02-30") == :on_day(1902, 2, 30)
+
+test "what isn't a date is refused" {
+  text = each("", "c1902", "-1902", "1902-", "1902-13", "1902-00", "1902-1-32", "1902-1-1-1")
+  expect BirthDate.parse(text) is none
+  expect BirthDate.parse("99999999999999999999") is none
+}
+
+fn son(father: Size? = none, rank: Rank? = none, born: Str = "") -> Birth {
+  Birth { sex: :male, father, rank, date: BirthDate.parse(born) }
+}
+
+test "dates decide, as far as they go" {
+  expect seniority(son(born: "1901"), son(born: "1902-01")) == :elder
+  expect seniority(son(born: "1902-03-02"), son(born: "1902-03-01")) == :younger
+  expect seniority(son(born: "1902"), son(born: "1902-12-31")) is none
+  expect seniority(son(born: "1902"), son()) is none
+}
+
+test "rank decides between twins, and between brothers with no dates" {
+  expect seniority(son(7, 1, "1902-03-01"), son(7, 2, "1902-03-01")) == :elder
+  expect seniority(son(7, 3), son(7, 2)) == :younger
+}
+
+test "rank says nothing about cousins, or about a brother and a sister" {
+  expect seniority(son(7, 1), son(8, 5)) is none
+  expect seniority(son(rank: 1), son(rank: 2)) is none
+  expect seniority(son(7, 1), Birth { ..son(7, 2), sex: :female }) is none
+}
