@@ -1,0 +1,54 @@
+import ./samples { clan_file }
+
+test "every column is read" {
+  expect parse(clan_file(["7, 陈明德 ,M,3,1902-03,2,1,2,3,4,5 6"])) == [
+    Record {
+      line: 2,
+      number: 7,
+      name: "陈明德",
+      sex: :male,
+      generation: 3,
+      born: :in_month(1902, 3),
+      rank: 2,
+      father: 1,
+      mother: 2,
+      adoptive_father: 3,
+      adoptive_mother: 4,
+      spouses: [5, 6],
+    },
+  ]
+}
+
+test "what's unknown is left blank" {
+  [record] = parse(clan_file(["7,林氏,F,3,,,,,,,"])) else panic("there's one row")
+  expect record.born is none and record.rank is none and record.father is none
+  expect record.spouses.is_empty()
+}
+
+test "a spreadsheet's byte-order mark, blank rows and extra columns are passed over" {
+  text = "\u{feff}note," + clan_file([",,,,,,,,,,,\r", "founder,1,甲,M,1,,,,,,,\r\n"])
+  expect parse(text).map(record => (record.line, record.number)) == [(3, 1)]
+}
+
+// Otherwise a misspelled heading would lose every adoption.
+test "a missing column is refused" {
+  expect parse(clan_file([]).replace("adoptive_father", "adoptive father")) fails Mistake {
+    line: 1,
+    message: "there's no column named adoptive_father",
+  }
+
+  expect parse("") fails Mistake { line: 1, message: "there's no column named number" }
+}
+
+fn complaint(row: Str) -> Text {
+  _ = parse(clan_file([row])) catch mistake { return "{mistake.line}: {mistake.message}" }
+  "accepted"
+}
+
+expect complaint("1,,M,1,,,,,,,") == "2: the name is missing"
+expect complaint("1,甲,X,1,,,,,,,") == "2: sex must be M or F"
+expect complaint("1,甲,M,1,c1900,,,,,,") == "2: born must be like 1902, 1902-03 or 1902-03-15"
+expect complaint("1,甲,M,1,,,,,,,2;3") == "2: spouses must be record numbers, with spaces between"
+expect complaint("1,甲,M,1,,0,,,,,") == "2: rank must be at least 1"
+expect complaint("one,甲,M,1,,,,,,,") == "2: number must be a whole number"
+expect complaint("1,甲,M") == "2: a row has a different number of cells than the header"

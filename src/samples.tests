@@ -1,0 +1,7 @@
+// Helpers that several modules' tests share.
+
+// Makes a clan file of these rows. The first row is on line 2.
+pub fn clan_file(rows: [Str]) -> Text {
+  "number,name,sex,generation,born,rank,father,mother,adoptive_father,adoptive_mother,spouses\n"
+    + rows.join("\n")
+}
