@@ -1,0 +1,128 @@
+// Joins the records into a Clan, and refuses a book that contradicts itself.
+import graph
+import ./birth { Birth, BirthDate, Rank, Sex }
+import ./clan { Clan, Id, Line, Parents, Person }
+import ./records { Record, RecordNumber }
+import ./sheet { Mistake }
+
+// A person has the same position in `records` and in `clan.people`.
+pub type Book { pub readonly records: List<Record>, pub readonly clan: Clan }
+
+pub fn Book.parse(text: Str) -> Book {
+  all = records.parse(text)
+  book = Book { clan: link(all), records: all }
+  for line in Line.all { book.check_ancestry(line) }
+  book.check_ranks()
+  book
+}
+
+// Such as "陈明德 #7".
+pub fn Book.label(self, id: Id) -> Text { "{@records[id].name} #{@records[id].number}" }
+
+// Finds records by their numbers.
+type Index { records: [Record], ids: Map<RecordNumber, Id> }
+
+fn Index.new(all: [Record]) -> Index {
+  var ids = Map<RecordNumber, Id>()
+  for id, record in all {
+    if ids.get(record.number) is some(first) {
+      fail mistake(record, "number {record.number} is also used on line {all[first].line}")
+    }
+
+    ids[record.number] = id
+  }
+
+  Index { records: all, ids }
+}
+
+fn mistake(record: Record, message: Str) -> Mistake { Mistake { line: record.line, message } }
+
+fn Index.find(self, referrer: Record, number: RecordNumber) -> Id {
+  @ids.get(number) else fail mistake(referrer, "there's no record {number}")
+}
+
+fn Index.parent(self, child: Record, cell: RecordNumber?, sex: Sex) -> Id? {
+  number = try cell
+  id = @find(child, number)
+  if @records[id].sex != sex {
+    role = if sex is :male { "father" } else { "mother" }
+    fail mistake(child, "record {number} can't be a {role}, since its sex isn't {sex.letter}")
+  }
+
+  id
+}
+
+fn Index.parents(self, child: Record, father: RecordNumber?, mother: RecordNumber?) -> Parents {
+  Parents { father: @parent(child, father, :male), mother: @parent(child, mother, :female) }
+}
+
+fn Index.person(self, record: Record) -> Person {
+  born_to = @parents(record, record.father, record.mother)
+  adopters = @parents(record, record.adoptive_father, record.adoptive_mother)
+  Person {
+    birth: Birth { sex: record.sex, father: born_to.father, rank: record.rank, date: record.born },
+    born_to,
+    adopted_by: if adopters.list().is_empty() { none } else { adopters },
+    spouses: [],
+  }
+}
+
+fn link(all: [Record]) -> Clan {
+  index = Index.new(all)
+  var people = all.map(record => index.person(record))
+  for id, record in all {
+    for number in record.spouses {
+      spouse = index.find(record, number)
+      if spouse == id { fail mistake(record, "a person can't be their own spouse") }
+      people[id].spouses.push_unique(spouse)
+      people[spouse].spouses.push_unique(id)
+    }
+  }
+
+  Clan { people }
+}
+
+fn Book.check_ancestry(self, line: Line) {
+  ancestry = graph.Graph.of(@clan.people, (edit edges, person) => {
+    for parent in person.parents(line).list() { edges.add(parent) }
+  })
+
+  _ = ancestry.reverse_toposort() catch cycle {
+    id = Int(cycle.nodes[0])
+    fail mistake(@records[id], "{@label(id)} is their own ancestor in the {line.name} line")
+  }
+}
+
+// One father's sons, or his daughters, need different ranks, which agree with their dates.
+fn Book.check_ranks(self) {
+  var families = Map<(Id, Sex), List<(Rank, Id)>>()
+  for id, person in @clan.people {
+    if person.birth.father is some(father) and person.birth.rank is some(rank) {
+      families.get_or_insert((father, person.birth.sex), []).push((rank, id))
+    }
+  }
+
+  for _, siblings in families { @check_siblings(siblings.sorted().map(((_, id)) => id)) }
+}
+
+fn Book.check_siblings(self, by_rank: [Id]) {
+  // Of the siblings so far, this is the one whose date begins last.
+  var last_born: (BirthDate, Id)? = none
+  for at, id in by_rank {
+    record = @records[id]
+    if at > 0 and @records[by_rank[at - 1]].rank == record.rank {
+      fail mistake(record, "{@label(id)} has the same rank as {@label(by_rank[at - 1])}")
+    }
+
+    born = record.born else continue
+    if last_born is some((date, elder)) {
+      if born.is_surely_before(date) {
+        fail mistake(record, "{@label(id)} is ranked after {@label(elder)}, but was born first")
+      }
+
+      if birth.earliest(born) < birth.earliest(date) { continue }
+    }
+
+    last_born = (born, id)
+  }
+}
