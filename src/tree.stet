@@ -1,0 +1,82 @@
+// One line of the clan, birth or adoptive, as the hops that lead from each person to the next.
+import ./clan { Clan, Id, Line }
+
+// `rise` is how many generations a link goes up.
+pub table Link | rise: Int {
+  parent       | 1
+  child        | -1
+  spouse       | 0
+}
+
+// `to` is the parent, the child or the spouse of `from`.
+pub data Hop { from: Id, link: Link, to: Id }
+
+// Whether the records make `child` a child of `parent` in this line.
+spec fn is_child(clan: Clan, line: Line, child: Id, parent: Id) -> Bool {
+  person = clan.people.get(child) else return false
+  if line is :adoptive and person.adopted_by is some(adopters) {
+    adopters.father == parent or adopters.mother == parent
+  } else {
+    person.born_to.father == parent or person.born_to.mother == parent
+  }
+}
+
+pub spec fn is_recorded(clan: Clan, line: Line, hop: Hop) -> Bool {
+  match hop.link {
+    :parent => is_child(clan, line, hop.from, hop.to)
+    :child => is_child(clan, line, hop.to, hop.from)
+    :spouse => clan.people.get(hop.from) is some(person) and person.spouses.has(hop.to)
+  }
+}
+
+pub type Tree {
+  pub readonly clan: Clan,
+  pub readonly line: Line,
+  pub readonly hops: List<List<Hop>>,
+}
+  // No hop is made up, or taken from the other line.
+  claim every id, hops in @hops {
+    every hop in hops { hop.from == id and is_recorded(@clan, @line, hop) }
+  }
+
+pub fn Tree.new(clan: Clan, line: Line) -> Tree {
+  claim result.clan == clan and result.line == line
+
+  var hops = List.filled(clan.people.size, List<Hop>())
+  for id, person in clan.people {
+    for parent in person.parents(line).list() {
+      hops[id].push(Hop { from: id, link: :parent, to: parent })
+      hops[parent].push(Hop { from: parent, link: :child, to: id })
+    }
+
+    for spouse in person.spouses { hops[id].push(Hop { from: id, link: :spouse, to: spouse }) }
+  }
+
+  Tree { clan, line, hops }
+}
+
+// How many generations the end of a route is above its start. Below is negative.
+pub fn generations(route: [Hop]) -> Int {
+  claim result == route.count(hop => hop.link is :parent) - route.count(hop => hop.link is :child)
+
+  route.sum(hop => hop.link.rise)
+}
+
+spec fn are_opposite(a: Link, b: Link) -> Bool {
+  (a is :parent) == (b is :child) and (a is :child) == (b is :parent)
+}
+
+pub spec fn is_way_back(route: [Hop], back: [Hop]) -> Bool {
+  back.size == route.size
+    and every at in 0..route.size { are_opposite(route[at].link, back[route.size - 1 - at].link) }
+}
+
+// If a route goes up two generations, the way back goes down exactly two, and so for any number.
+pub proof fn way_back_undoes_generations(route: [Hop], back: [Hop]) {
+  require is_way_back(route, back)
+  claim generations(back) == -generations(route)
+
+  if route.size > 0 {
+    way_back_undoes_generations(route[..route.size - 1], back[1..])
+  }
+}
