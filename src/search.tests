@@ -1,0 +1,84 @@
+import ./book { Book }
+import ./clan { Line }
+import ./samples { clan_file }
+
+// Returns each route as the names along it, after the first.
+fn routes(
+  rows: [Str],
+  from: Str,
+  to: Str,
+  line: Line = :birth,
+  longest_named: Size = 9,
+) -> List<Text> {
+  book = Book.parse(clan_file(rows))
+  start = book.records.find_where(record => record.name == from) else panic("no {from}")
+  end = book.records.find_where(record => record.name == to) else panic("no {to}")
+  Search(Tree(book.clan, line), start, longest_named)
+    .routes_to(end)
+    .map(route => route.map(hop => book.records[hop.to].name).join(" "))
+}
+
+// Pa and Ma have two sons and a daughter. Bo's son Di is adopted by Al, and marries Cy's daughter.
+const family: List<Str> = [
+  "1,Ma,F,1,,,,,,,2",
+  "2,Pa,M,1,,,,,,,",
+  "3,Al,M,2,,,2,1,,,",
+  "4,Bo,M,2,,,2,1,,,",
+  "5,Cy,F,2,,,2,1,,,",
+  "6,Di,M,3,,,4,9,3,,7",
+  "7,Em,F,3,,,,5,,,",
+  "8,Fu,M,3,,,,,,,",
+  "9,Gi,F,2,,,,,,,",
+]
+
+test "the father's side comes before the mother's" {
+  expect routes(family, "Al", "Bo") == ["Pa Bo"]
+}
+
+test "each line has its own route" {
+  expect routes(family, "Di", "Al") == ["Bo Pa Al"]
+  expect routes(family, "Di", "Al", :adoptive) == ["Al"]
+  expect routes(family, "Di", "Bo", :adoptive) == ["Al Pa Bo"]
+  expect routes(family, "Di", "Gi", :adoptive).is_empty()
+}
+
+test "a marriage is given beside descent only if it's as close" {
+  expect routes(family, "Di", "Em") == ["Bo Pa Cy Em", "Em"]
+  expect routes(family, "Em", "Al") == ["Cy Pa Al"]
+}
+
+test "two parents with no recorded marriage are joined only through their child" {
+  expect routes(family, "Bo", "Gi") == ["Di Gi"]
+}
+
+expect routes(family, "Al", "Fu").is_empty()
+
+// Two men each marry the other's sister, so their sons are cousins twice over.
+const exchange: List<Str> = [
+  "1,A,M,1,,,,,,,",
+  "2,B,M,1,,,,,,,",
+  "3,Ason,M,2,,,1,,,,",
+  "4,Adaughter,F,2,,,1,,,,",
+  "5,Bson,M,2,,,2,,,,",
+  "6,Bdaughter,F,2,,,2,,,,",
+  "7,X,M,3,,,3,6,,,",
+  "8,Y,M,3,,,5,4,,,",
+]
+
+test "routes that tie are all kept, if they're short enough to have terms" {
+  expect routes(exchange, "X", "Y", longest_named: 4)
+    == ["Ason A Adaughter Y", "Bdaughter B Bson Y"]
+  expect routes(exchange, "X", "Y", longest_named: 3).size == 1
+}
+
+test "a tie between two generations is kept however long it is" {
+  each_weds_the_others_daughter: List<Str> = [
+    "1,A,M,1,,,,,,,4",
+    "2,B,M,1,,,,,,,3",
+    "3,Adaughter,F,2,,,1,,,,",
+    "4,Bdaughter,F,2,,,2,,,,",
+  ]
+
+  expect routes(each_weds_the_others_daughter, "A", "B", longest_named: 0).sorted()
+    == ["Adaughter B", "Bdaughter B"]
+}
