@@ -4,7 +4,7 @@
 // routes, the closer has fewer hops, or else fewer links between a mother and her child. Neither
 // count depends on the direction or on the order of the records, and routes that tie are all kept.
 import ./clan { Id }
-import ./tree { Hop, Link, Tree }
+import ./tree { Hop, Link, Tree, is_recorded }
 
 table Phase {
   rising
@@ -31,17 +31,47 @@ data Trail {
 
 fn Trail.cost(self) -> (Int, Int) { (@hop_count, @mother_count) }
 
+// Whether the trail adds one recorded hop to an earlier trail, or else stays at the start.
+spec fn follows(tree: Tree, start: Id, trails: [Trail], at: Int, trail: Trail) -> Bool {
+  (earlier, hop) = trail.last else return trail.end == start
+  earlier < at <= trails.size
+    and hop.from == trails[earlier].end
+    and hop.to == trail.end
+    and is_recorded(tree.clan, tree.line, hop)
+}
+
+// Whether the hops lead from `start` to `end`, and each is recorded in the tree's line.
+pub spec fn is_route(tree: Tree, start: Id, end: Id, hops: [Hop]) -> Bool {
+  if hops.size == 0 { return start == end }
+  hops[0].from == start
+    and hops[hops.size - 1].to == end
+    and every at in 1..hops.size { hops[at - 1].to == hops[at].from }
+    and every hop in hops { is_recorded(tree.clan, tree.line, hop) }
+}
+
 pub type Search {
+  pub readonly tree: read Tree,
+  pub readonly start: Id,
   longest_named: Size,
   trails: List<Trail>,
   // The positions of the closest trails, for each person and phase.
   closest: List<[List<Size>; 3]>,
 }
+  claim every at, trail in @trails { follows(@tree, @start, @trails, at, trail) }
+  claim every id, phases in @closest {
+    every positions in phases {
+      every at in positions { at < @trails.size and @trails[at].end == id }
+    }
+  }
 
 // No route of more than `longest_named` hops can have a term. Past that, ties are kept only if they
 // end in different generations, since intermarriage can double their number at each generation.
 pub fn Search.new(tree: Tree, start: Id, longest_named: Size) -> Search {
+  claim identical(result.tree, tree) and result.start == start
+
   var search = Search {
+    tree,
+    start,
     longest_named,
     trails: [],
     closest: List.filled_by(tree.clan.people.size, _ => [[], [], []]),
@@ -91,6 +121,8 @@ fn joins_mother_and_child(tree: Tree, hop: Hop) -> Bool {
 
 // Keeps the trail, unless it's beaten by one that ends at the same person in the same phase.
 fn Search.offer(edit self, trail: Trail) {
+  proved require follows(@tree, @start, @trails, @trails.size, trail)
+
   edit rivals = @closest[trail.end][Int(trail.phase)]
   if rivals.first() is some(first) {
     best = @trails[first].cost()
@@ -109,6 +141,8 @@ fn Search.offer(edit self, trail: Trail) {
 
 // Returns the closest routes by descent, and then the closest by marriage unless they're longer.
 pub fn Search.routes_to(self, end: Id) -> List<List<Hop>> {
+  claim every route in result { is_route(@tree, @start, end, route) }
+
   [rising, falling, by_marriage] = @closest[end]
   var found = rising + falling
   if found.map(at => @trails[at].cost()).min() is some(best) {
@@ -122,8 +156,14 @@ pub fn Search.routes_to(self, end: Id) -> List<List<Hop>> {
 }
 
 fn Search.route(self, position: Size) -> List<Hop> {
+  require position < @trails.size
+  claim is_route(@tree, @start, @trails[position].end, result)
+
   var hops = List<Hop>(), at = position
   while @trails[at].last is some((earlier, hop)) {
+    invariant at < @trails.size
+    invariant is_route(@tree, @trails[at].end, @trails[position].end, hops.reversed())
+
     hops.push(hop)
     at = earlier
   }
