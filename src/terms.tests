@@ -1,0 +1,57 @@
+fn table_of(rows: [Str]) -> Terms { Terms.parse("path,term\n" + rows.join("\n")) }
+
+fn step(kin: Kin, order: Seniority? = none, is_adoptive: Bool = false) -> Step {
+  Step { kin, is_adoptive, person: 0, peer: none, seniority: order }
+}
+
+const uncles: List<Str> = ["father > elder brother,伯父", "father>younger  brother,叔父"]
+
+test "a known order chooses the row" {
+  expect table_of(uncles).term_for([step(:father), step(:brother, :elder)]) == "伯父"
+  expect table_of(uncles).term_for([step(:father), step(:brother, :younger)]) == "叔父"
+  expect table_of(uncles).term_for([step(:mother), step(:brother, :elder)]) is none
+  expect table_of(uncles).term_for([step(:father)]) is none
+}
+
+test "an unknown order gets a row that names no order, or else no term" {
+  path = [step(:father), step(:brother)]
+  expect table_of(uncles).term_for(path) is none
+  expect table_of(uncles + ["father > brother,伯叔父"]).term_for(path) == "伯叔父"
+}
+
+test "an adoptive step takes the ordinary term unless the table has one for it" {
+  terms = table_of(["adoptive father,嗣父", "father,父亲", "mother,母亲"])
+  expect terms.term_for([step(:father, is_adoptive: true)]) == "嗣父"
+  expect terms.term_for([step(:father)]) == "父亲"
+  expect terms.term_for([step(:mother, is_adoptive: true)]) == "母亲"
+}
+
+expect table_of(uncles).longest_named() == 3
+expect table_of([]).longest_named() == 0
+
+fn complaint(rows: [Str]) -> Text {
+  _ = table_of(rows) catch mistake { return "{mistake.line}: {mistake.message}" }
+  "accepted"
+}
+
+expect complaint(["father,"]) == "2: the term is missing"
+expect complaint(["father > brother > elder adoptive son,甲"]) == "accepted"
+expect complaint(["adoptive husband,甲"]) == "2: a spouse can't be adoptive"
+expect complaint(["father > son,甲"]) == "2: write brother or sister for a father's child"
+
+test "an unknown step is refused" {
+  word = each("", "uncle", "eldest brother", "adoptive elder brother", "elder")
+  expect complaint(["father > {word},甲"])
+    == "2: \"{word}\" isn't a step such as wife, elder brother or adoptive son"
+}
+
+test "an order with nobody to compare to is refused" {
+  path = each("elder son", "elder wife", "elder father", "brother > younger son")
+  expect complaint(["{path},甲"])
+    == "2: only a sibling, or a child on the way back down, can be elder or younger"
+}
+
+test "a row that an earlier one hides is refused" {
+  expect complaint(["brother,甲", "{each("brother", "elder brother", "adoptive brother")},乙"])
+    == "3: this row is never used, since line 2 covers it"
+}
