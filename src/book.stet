@@ -19,6 +19,21 @@ pub fn Book.parse(text: Str) -> Book {
 // Such as "陈明德 #7".
 pub fn Book.label(self, id: Id) -> Text { "{@records[id].name} #{@records[id].number}" }
 
+// Returns the person with this record number, or else everyone with this name.
+pub fn Book.matches(self, who: Str) -> List<Id> {
+  if who.to_int() is some(number)
+      and @records.find_where(record => record.number == RecordNumber(number)) is some(id) {
+    return [id]
+  }
+
+  var ids = List<Id>()
+  for id, record in @records {
+    if record.name == who { ids.push(id) }
+  }
+
+  ids
+}
+
 // Finds records by their numbers.
 type Index { records: [Record], ids: Map<RecordNumber, Id> }
 

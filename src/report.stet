@@ -1,0 +1,53 @@
+// Words an answer for the editors, with the path behind each term.
+import printf
+import ./book { Book }
+import ./clan { Id }
+import ./kinship { Answer, Relation }
+import ./steps { Step }
+import ./tree
+
+pub fn heading(book: Book, speaker: Id, relative: Id) -> Text {
+  line("{book.label(speaker)} → {book.label(relative)}")
+}
+
+pub fn answer(book: Book, found: Answer) -> Text {
+  if found.birth == found.adoptive { return section(book, "both lines", found.birth) }
+  section(book, "birth line", found.birth) + section(book, "adoptive line", found.adoptive)
+}
+
+// Names and terms come from files, and mustn't break the layout or drive the terminal.
+fn line(text: Str) -> Text { printf.replace_control_chars(text) + "\n" }
+
+fn section(book: Book, title: Str, relations: [Relation]) -> Text {
+  if relations.is_empty() { return line("  {title}: no recorded relation") }
+
+  var text = ""
+  for relation in relations {
+    text += line("  {title}: {term(relation)}, {distance(tree.generations(relation.route))}")
+    text += line("    " + relation.steps.map(each => step(book, each)).join(" > "))
+  }
+
+  text
+}
+
+// A missing term is shown with the row that the editors could add.
+fn term(relation: Relation) -> Text {
+  relation.term else "no term for \"{relation.steps.map(each => each.words()).join(" > ")}\""
+}
+
+fn distance(generations: Int) -> Text {
+  if generations == 0 { return "same generation" }
+  count = generations.abs().with_noun("generation", "generations")
+  "{count} {if generations > 0 { "above" } else { "below" }}"
+}
+
+fn step(book: Book, shown: Step) -> Text {
+  person =
+    "{if shown.is_adoptive { "adoptive " } else { "" }}{shown.kin.name} {book.label(shown.person)}"
+  peer = book.label(shown.peer else return person)
+  match shown.seniority {
+    :elder => "{person} (older than {peer})"
+    :younger => "{person} (younger than {peer})"
+    none => "{person} (order with {peer} unknown)"
+  }
+}
