@@ -1,11 +1,14 @@
 // kinship term CLAN TERMS SPEAKER RELATIVE
+// kinship compare CLAN TERMS [--from SPEAKER] [--all]
 //
 // Reads the arguments and the files, and prints the report.
 import cli
+import glue
 import io
 import system
 import ./book { Book }
 import ./clan { Id }
+import ./comparison { Verdict, WrongLabelCount }
 import ./kinship { Kinship }
 import ./report
 import ./sheet { Mistake }
@@ -15,8 +18,16 @@ import ./terms { Terms }
 type Command =
   // say what one person calls another, and show the path
   | term(clan: cli.File, terms: cli.File, speaker: Text, relative: Text)
+  // list the older function's labels that need correcting, and why
+  | compare(clan: cli.File, terms: cli.File, CompareOptions)
+
+data CompareOptions {
+  from: Text?,  // only compare what this person calls the others
+  all: Bool,    // list every pair, and not just the corrections
+}
 
 Command is cli.Cli
+CompareOptions is cli.Cli { from as "--from SPEAKER" }
 
 // Something that the user has to correct, in a file or on the command line.
 data Refusal { message: Text }
@@ -46,7 +57,26 @@ fn print_term(book: Book, take terms: Terms, speaker: Id, relative: Id) {
 
   kinship = Kinship(book.clan, terms)
   answer = kinship.viewpoint(speaker).answer(relative)
-  io.with_stdout(add => add(report.heading(book, speaker, relative) + report.answer(book, answer)))
+  io.with_stdout(add => add(report.lookup(book, speaker, relative, answer)))
+}
+
+fn print_comparison(book: Book, take terms: Terms, options: CompareOptions) {
+  speakers: List<Id> = if options.from is some(who) {
+    [find_person(book, who)]
+  } else {
+    List.filled_by(book.records.size, id => id)
+  }
+
+  kinship = Kinship(book.clan, terms)
+  var counts = Map<Verdict, Int>()
+  io.with_stdout(add => {
+    comparison.for_each(book, kinship, speakers, pair => {
+      counts.increment(pair.verdict)
+      if options.all or pair.verdict is :corrected { add(report.pair(book, pair)) }
+    })
+
+    add(report.totals(counts))
+  })
 }
 
 fn run(command: Command) {
@@ -60,6 +90,8 @@ fn run(command: Command) {
         find_person(book, relative),
       )
     }
+    :compare(clan, terms, options) =>
+      print_comparison(load(clan, Book.parse), load(terms, Terms.parse), options)
   }
 }
 
@@ -68,6 +100,11 @@ fn main() -> u8 {
   run(command) catch e {
     return match e {
       Refusal(refusal) => io.report(2, "kinship: {system.unquoted_line(refusal.message)}")
+      glue.LibraryError(error) => io.report(1, "kinship: the older function failed: {error}")
+      WrongLabelCount(count) => io.report(
+        1,
+        "kinship: the older function labeled {count.returned} of {count.expected} people",
+      )
       io.Error(error) => io.report(1, "kinship: the output is incomplete: {error}")
     }
   }

@@ -1,5 +1,7 @@
 // These tests run the real main on a simulated machine.
+import glue
 import server/scenarios { CommandResult, run_command, write_file }
+import ./old_terms { OldTerms }
 import ./samples { clan_file, clan_text, terms_text }
 
 fn with_book(scene: fn()) {
@@ -75,5 +77,63 @@ test "a mistake is reported with its file and line" with scenarios {
     expect run_command("term clan bad 1 2") == refused("bad:1: there's no column named path")
     expect run_command("term gone terms 1 2") == refused("gone: no such file or folder")
     expect run_command("term clan terms").exit_code == 2
+  })
+}
+
+// The younger son has the earlier record.
+const two_sons: List<Str> = [
+  "1,父,M,1,,,,,,,", "2,次,M,2,,2,1,,,,", "3,长,M,2,,1,1,,,,", "4,客,M,1,,,,,,,",
+]
+
+test "compare shows the path behind each correction, and counts every pair" with scenarios {
+  with_book(() => {
+    write_file("sons", clan_file(two_sons))
+    expect run_command("compare sons terms") == printed([
+      "次 #2 → 长 #3",
+      "  old label: 弟 (corrected)",
+      "  both lines: 兄, same generation",
+      "    brother 长 #3 (older than 次 #2)",
+      "",
+      "长 #3 → 次 #2",
+      "  old label: 兄 (corrected)",
+      "  both lines: 弟, same generation",
+      "    brother 次 #2 (younger than 长 #3)",
+      "",
+      "12 compared: 4 confirmed, 2 corrected, 6 not in the table",
+    ])
+  })
+}
+
+test "compare can list all of one person's labels" with scenarios {
+  with_book(() => {
+    write_file("sons", clan_file([two_sons[0], two_sons[1], two_sons[3]]))
+    expect run_command("compare sons terms --from 父 --all") == printed([
+      "父 #1 → 次 #2",
+      "  old label: 儿子 (confirmed)",
+      "  both lines: 儿子, 1 generation below",
+      "    son 次 #2",
+      "",
+      "父 #1 → 客 #4",
+      "  old label: 堂弟 (not in the table)",
+      "  both lines: no recorded relation",
+      "",
+      "2 compared: 1 confirmed, 0 corrected, 1 not in the table",
+    ])
+  })
+}
+
+test "an empty clan has nothing to compare" with scenarios {
+  with_book(() => {
+    write_file("nobody", clan_file([]))
+    expect run_command("compare nobody terms")
+      == printed(["0 compared: 0 confirmed, 0 corrected, 0 not in the table"])
+  })
+}
+
+test "compare stops, with no totals, if the older function fails" with scenarios {
+  OldTerms.labels.answer_next(glue.LibraryError { message: "KeyError" })
+  with_book(() => {
+    expect run_command("compare clan terms")
+      == CommandResult { exit_code: 1, stderr: "kinship: the older function failed: KeyError\n" }
   })
 }

@@ -2,15 +2,32 @@
 import printf
 import ./book { Book }
 import ./clan { Id }
+import ./comparison { Comparison, Verdict }
 import ./kinship { Answer, Relation }
 import ./steps { Step }
 import ./tree
 
-pub fn heading(book: Book, speaker: Id, relative: Id) -> Text {
+pub fn lookup(book: Book, speaker: Id, relative: Id, found: Answer) -> Text {
+  heading(book, speaker, relative) + answer(book, found)
+}
+
+pub fn pair(book: Book, compared: Comparison) -> Text {
+  heading(book, compared.speaker, compared.relative)
+    + line("  old label: {compared.old_label} ({compared.verdict.words})")
+    + answer(book, compared.answer)
+    + "\n"
+}
+
+pub fn totals(counts: Map<Verdict, Int>) -> Text {
+  parts = Verdict.all.map(verdict => "{counts.get(verdict) else 0} {verdict.words}")
+  line("{counts.values().sum()} compared: {parts.join(", ")}")
+}
+
+fn heading(book: Book, speaker: Id, relative: Id) -> Text {
   line("{book.label(speaker)} → {book.label(relative)}")
 }
 
-pub fn answer(book: Book, found: Answer) -> Text {
+fn answer(book: Book, found: Answer) -> Text {
   if found.birth == found.adoptive { return section(book, "both lines", found.birth) }
   section(book, "birth line", found.birth) + section(book, "adoptive line", found.adoptive)
 }

@@ -6,3 +6,7 @@ book=$(dirname "$0")/../book
 "$PROGRAM" term "$book/clan.csv" "$book/terms.csv" 陈世宁 陈文义 > out
 grep -q 'birth line: 伯父' out
 grep -q 'adoptive line: 嗣父' out
+
+# This calls the real Python, and has to list as many corrections as it counts.
+"$PROGRAM" compare "$book/clan.csv" "$book/terms.csv" > out
+tail -n 1 out | grep -q "^1560 compared: .*, $(grep -c '(corrected)$' out) corrected, "

@@ -1,0 +1,59 @@
+// Sets the older function's labels beside the traced terms.
+import ./book { Book }
+import ./clan { Id }
+import ./kinship { Answer, Kinship }
+import ./old_terms { OldRecord, OldTerms }
+import ./records { Record }
+
+pub table Verdict | words: Str {
+  confirmed       | "confirmed"
+  corrected       | "corrected"
+  unchecked       | "not in the table"
+}
+
+pub data Comparison { speaker: Id, relative: Id, old_label: Text, answer: Answer, verdict: Verdict }
+
+pub data WrongLabelCount { expected: Int, returned: Int }
+
+// A label is confirmed only if it's the whole answer. One that's right in a single line is
+// corrected, since it hides the other.
+pub fn judge(old_label: Str, answer: Answer) -> Verdict {
+  spec found = answer.birth + answer.adoptive
+  claim (result is :corrected)
+    == any relation in found { relation.term is some(term) and term != old_label }
+  claim (result is :unchecked) == every relation in found { relation.term is none }
+
+  terms = answer.birth.filter_map(relation => relation.term)
+    + answer.adoptive.filter_map(relation => relation.term)
+  if terms.is_empty() { return :unchecked }
+  if terms.all(term => term == old_label) { :confirmed } else { :corrected }
+}
+
+fn old_record(record: Record) -> OldRecord {
+  OldRecord {
+    number: Int(record.number),
+    is_male: record.sex is :male,
+    generation: record.generation,
+    father: record.father.map(number => Int(number)),
+    mother: record.mother.map(number => Int(number)),
+  }
+}
+
+// Compares what each of the speakers calls everyone else, in the order of the records.
+pub fn for_each<E>(book: Book, kinship: Kinship, speakers: [Id], visit: fn(Comparison) fails E) {
+  everyone = book.records.map(old_record)
+  for speaker in speakers {
+    labels = OldTerms.labels(everyone[speaker], everyone)
+    if labels.size != everyone.size {
+      fail WrongLabelCount { expected: everyone.size, returned: labels.size }
+    }
+
+    viewpoint = kinship.viewpoint(speaker)
+    for relative, old_label in labels {
+      if relative == speaker { continue }
+      answer = viewpoint.answer(relative)
+      verdict = judge(old_label, answer)
+      visit(Comparison { speaker, relative, old_label, answer, verdict })
+    }
+  }
+}
