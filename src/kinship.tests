@@ -1,5 +1,7 @@
-// These tests use the invented clan and the table in book/.
+// These tests use the table in book/, first with the clan there and then with generated ones.
+import random
 import ./book { Book }
+import ./invented { Invented, file_of, invent }
 import ./samples { clan_text, terms_text }
 
 fn calls(speaker: Str, relative: Str, line: Line = :birth) -> Text {
@@ -57,5 +59,79 @@ test "the table never gives a term that implies an order to a path whose order i
     expect not ["兄", "弟", "姐", "妹", "伯", "叔", "婶", "嫂"].any(
       word => unordered.contains(word)
     )
+  }
+}
+
+const shipped_terms: Terms = Terms.parse(terms_text)
+
+// Returns the answer for every pair, keyed by their positions in `people`.
+fn all_answers(
+  people: [Invented],
+  numbers: [Int],
+  terms: Terms = shipped_terms,
+) -> Map<(Int, Int), Answer> {
+  book = Book.parse(file_of(people, numbers))
+  positions = book.records.map(record => record.name.to_int() else panic("names are positions"))
+  kinship = Kinship(book.clan, terms)
+  var answers = Map<(Int, Int), Answer>()
+  for speaker, from in positions {
+    viewpoint = kinship.viewpoint(speaker)
+    for relative, to in positions {
+      if from != to { answers[(from, to)] = viewpoint.answer(relative) }
+    }
+  }
+
+  answers
+}
+
+// With these record numbers, a person's id is their position in the true order of birth.
+fn in_order(people: [Invented]) -> List<Int> { List.filled_by(people.size, at => at) }
+
+fn terms_of(found: [Relation]) -> List<Text?> { found.map(relation => relation.term) }
+
+test "renumbering and reordering the records never changes a term" (seed: u64) {
+  people = invent(seed, 14)
+  var numbers = in_order(people).map(at => at * 7 - 20), rng = random.new(seed)
+  rng.shuffle(edit numbers)
+  renumbered = all_answers(people, numbers)
+  for pair, before in all_answers(people, in_order(people)) {
+    after = renumbered.get(pair) else panic("it has the same people")
+    expect terms_of(after.birth) == terms_of(before.birth)
+    expect terms_of(after.adoptive) == terms_of(before.adoptive)
+  }
+}
+
+test "elder and younger are never wrong about the facts that the records hide" (seed: u64) {
+  people = invent(seed, 14)
+  for _, answer in all_answers(people, in_order(people)) {
+    for step in (answer.birth + answer.adoptive).flat_map(relation => relation.steps) {
+      order = step.seniority else continue
+      expect step.peer is some(peer) and (order is :elder) == (step.person < peer)
+    }
+  }
+}
+
+fn distances(found: [Relation], sign: Int) -> Set<Int> {
+  Set.of(found.map(relation => sign * tree.generations(relation.route)))
+}
+
+test "the reverse lookup is as many generations below as the lookup is above" (seed: u64) {
+  people = invent(seed, 14)
+  answers = all_answers(people, in_order(people))
+  for (from, to), there in answers {
+    back = answers.get((to, from)) else panic("every pair has an answer")
+    expect distances(back.birth, -1) == distances(there.birth, 1)
+    expect distances(back.adoptive, -1) == distances(there.adoptive, 1)
+  }
+}
+
+test "an adoption changes nothing in the birth line" (seed: u64) {
+  people = invent(seed, 14)
+  unadopted =
+    people.map(person => Invented { ..person, adoptive_father: none, adoptive_mother: none })
+  with_adoptions = all_answers(people, in_order(people))
+  for pair, answer in all_answers(unadopted, in_order(people)) {
+    expect with_adoptions.get(pair)?.birth == answer.birth
+    expect answer.adoptive == answer.birth
   }
 }

@@ -1,0 +1,72 @@
+// Invents small, tangled clans for tests. The true facts are kept, and the file hides some of them.
+import random
+import ./samples { clan_file }
+
+// People are listed in their true order of birth, and refer to each other by position.
+pub data Invented {
+  is_male: Bool,
+  father: Int?,
+  mother: Int?,
+  adoptive_father: Int?,
+  adoptive_mother: Int?,
+  spouses: List<Int>,
+  born: Text,
+  rank: Int?,
+}
+
+fn someone(edit rng: random.Rng, earlier: [Invented], is_male: Bool, percent: Int) -> Int? {
+  if rng.below(100) >= percent { return none }
+  candidates = List.filled_by(earlier.size, at => at).filter(at => earlier[at].is_male == is_male)
+  rng.choice(candidates)
+}
+
+// One person is born every five months, so that neighbors often share a year.
+fn date(edit rng: random.Rng, position: Int) -> Text {
+  year = 1900 + position * 5 / 12
+  month = 1 + position * 5 % 12
+  ["", "{year}", "{year}-{month}", "{year}-{month}-15"][rng.below(4)]
+}
+
+pub fn invent(seed: u64, size: Int) -> List<Invented> {
+  var rng = random.new(seed), people = List<Invented>()
+  for position in 0..size {
+    is_male = rng.below(5) < 3
+    father = someone(edit rng, people, true, 70)
+    elders = people.count(other => other.father == father and other.is_male == is_male)
+    person = Invented {
+      is_male,
+      father,
+      mother: someone(edit rng, people, false, 55),
+      adoptive_father: someone(edit rng, people, true, 15),
+      adoptive_mother: someone(edit rng, people, false, 10),
+      spouses: [
+        someone(edit rng, people, not is_male, 35),
+        someone(edit rng, people, not is_male, 10),
+      ].filter_map(spouse => spouse),
+      born: date(edit rng, position),
+      rank: if rng.below(2) == 0 { elders + 1 } else { none },
+    }
+
+    people.push(person)
+  }
+
+  people
+}
+
+// Writes the clan's file, with the record number `numbers[position]` for each person. The rows are
+// in the order of their numbers, and each person's name is their position.
+pub fn file_of(people: [Invented], numbers: [Int]) -> Text {
+  var rows = List<(Int, Text)>()
+  for at, person in people {
+    parents = [person.father, person.mother, person.adoptive_father, person.adoptive_mother]
+      .map(parent => parent.map(id => "{numbers[id]}") else "")
+      .join(",")
+    spouses = person.spouses.map(id => "{numbers[id]}").join(" ")
+    sex = if person.is_male { "M" } else { "F" }
+    rank = person.rank.map(rank => "{rank}") else ""
+    rows.push((numbers[at], "{numbers[at]},{at},{sex},1,{person.born},{rank},{parents},{spouses}"))
+  }
+
+  rows.sort()
+  clan_file(rows.map(row => row.1[..]))
+}
