@@ -2,6 +2,7 @@
 import random
 import ./book { Book }
 import ./invented { Invented, file_of, invent }
+import ./model
 import ./samples { clan_text, terms_text }
 
 fn calls(speaker: Str, relative: Str, line: Line = :birth) -> Text {
@@ -133,5 +134,27 @@ test "an adoption changes nothing in the birth line" (seed: u64) {
   for pair, answer in all_answers(unadopted, in_order(people)) {
     expect with_adoptions.get(pair)?.birth == answer.birth
     expect answer.adoptive == answer.birth
+  }
+}
+
+test "the paths are those that a plain search of every walk finds" (seed: u64, line: Line) {
+  people = invent(seed, 8)
+
+  // No path among eight people is longer than this one, so every tie is kept.
+  terms = Terms.parse("path,term\n{"son > ".repeat(6)}son,仍孙")
+  answers = all_answers(people, in_order(people), terms)
+  for from in 0..people.size {
+    for to, expected in model.paths_from(people, line, from) {
+      if from == to { continue }
+      answer = answers.get((from, to)) else panic("every pair has an answer")
+      found = (if line is :birth { answer.birth } else { answer.adoptive }).map(
+        relation => (
+          relation.steps.map(step => step.words()).join(" > "),
+          tree.generations(relation.route),
+        )
+      )
+
+      expect found.sorted() == expected
+    }
   }
 }

@@ -1,0 +1,128 @@
+// A slow, plain version of the tracing, written from README.md. It shares no code with the program.
+import ./clan { Line }
+import ./invented { Invented }
+
+// Each move is 'u' for up to a parent, 'd' for down to a child, or 'm' for a marriage.
+data Walk { people: List<Int>, moves: Text }
+
+fn parents(person: Invented, line: Line) -> List<Int?> {
+  is_adopted = person.adoptive_father is not none or person.adoptive_mother is not none
+  if line is :adoptive and is_adopted {
+    [person.adoptive_father, person.adoptive_mother]
+  } else {
+    [person.father, person.mother]
+  }
+}
+
+// Adds every walk that begins with `walk` and visits nobody twice.
+fn explore(clan: [Invented], line: Line, walk: Walk, edit found: List<Walk>) {
+  here = walk.people[walk.moves.size]
+  for next, person in clan {
+    if walk.people.has(next) { continue }
+    for (move, is_possible) in [
+      ("u", parents(clan[here], line).has(next)),
+      ("d", parents(person, line).has(here)),
+      ("m", person.spouses.has(here) or clan[here].spouses.has(next)),
+    ] {
+      if not is_possible { continue }
+      longer = Walk { people: walk.people + [next], moves: walk.moves + move }
+      found.push(longer)
+      explore(clan, line, longer, edit found)
+    }
+  }
+}
+
+fn is_descent(walk: Walk) -> Bool {
+  not walk.moves.contains("m") and not walk.moves.contains("du")
+}
+
+fn remoteness(clan: [Invented], walk: Walk) -> (Int, Int) {
+  var mothers = 0
+  for at, move in walk.moves.bytes {
+    if move == 'u' and not clan[walk.people[at + 1]].is_male { mothers += 1 }
+    if move == 'd' and not clan[walk.people[at]].is_male { mothers += 1 }
+  }
+
+  (walk.moves.size, mothers)
+}
+
+fn closest(clan: [Invented], walks: [Walk]) -> List<Walk> {
+  best = walks.map(walk => remoteness(clan, walk)).min()
+  walks.filter(walk => remoteness(clan, walk) == best)
+}
+
+fn is_known_older(a: Invented, b: Invented) -> Bool {
+  if a.father is not none
+      and a.father == b.father
+      and a.is_male == b.is_male
+      and a.rank is some(first)
+      and b.rank is some(second) {
+    return first < second
+  }
+
+  a_parts = a.born.split('-').filter_map(part => part.to_int())
+  b_parts = b.born.split('-').filter_map(part => part.to_int())
+  known = min(a_parts.size, b_parts.size)
+  a_parts[..known] < b_parts[..known]
+}
+
+fn level(walk: Walk, at: Int) -> Int { walk.moves[..at].count("u") - walk.moves[..at].count("d") }
+
+// Whether the move that arrives at `at` is between an adoptive parent and child.
+fn crosses_adoption(clan: [Invented], walk: Walk, at: Int) -> Bool {
+  (from, to) = (walk.people[at - 1], walk.people[at])
+  (walk.moves[at - 1] == 'u' and not parents(clan[from], :birth).has(to))
+    or (walk.moves[at - 1] == 'd' and not parents(clan[to], :birth).has(from))
+}
+
+fn order_word(clan: [Invented], walk: Walk, at: Int) -> Str {
+  for earlier in reverse 0..at {
+    if level(walk, earlier) != level(walk, at) { continue }
+    (person, peer) = (clan[walk.people[at]], clan[walk.people[earlier]])
+    if is_known_older(person, peer) { return "elder " }
+    return if is_known_older(peer, person) { "younger " } else { "" }
+  }
+
+  ""
+}
+
+fn is_shared_father(clan: [Invented], walk: Walk, at: Int) -> Bool {
+  at > 0 and walk.moves[at - 1..].starts_with("ud") and clan[walk.people[at]].is_male
+}
+
+fn describe(clan: [Invented], walk: Walk) -> Text {
+  var words = List<Text>()
+  for at in 1..walk.people.size {
+    if is_shared_father(clan, walk, at) { continue }
+    move = walk.moves[at - 1]
+    is_sibling = is_shared_father(clan, walk, at - 1)
+    (man, woman) = match move {
+      'u' => ("father", "mother")
+      'd' if is_sibling => ("brother", "sister")
+      'd' => ("son", "daughter")
+      else => ("husband", "wife")
+    }
+
+    var word = if move == 'd' { Text(order_word(clan, walk, at)) } else { "" }
+    if crosses_adoption(clan, walk, at) or (is_sibling and crosses_adoption(clan, walk, at - 1)) {
+      word += "adoptive "
+    }
+
+    words.push(word + if clan[walk.people[at]].is_male { man } else { woman })
+  }
+
+  words.join(" > ")
+}
+
+// For each relative, returns the closest paths from the speaker and their generations, sorted.
+pub fn paths_from(clan: [Invented], line: Line, speaker: Int) -> List<List<(Text, Int)>> {
+  var all = List<Walk>()
+  explore(clan, line, Walk { people: [speaker], moves: "" }, edit all)
+  List.filled_by(clan.size, relative => {
+    walks = all.filter(walk => walk.people.last() == relative)
+    descent = closest(clan, walks.filter(is_descent))
+    marriage = closest(clan, walks.filter(walk => not is_descent(walk)))
+      .filter(walk => descent.all(other => walk.moves.size <= other.moves.size))
+    (descent + marriage).map(walk => (describe(clan, walk), level(walk, walk.moves.size))).sorted()
+  })
+}
