@@ -1,0 +1,46 @@
+#!/bin/sh
+# Runs the built program, $PROGRAM, on clans that are large, deep, wide or heavily intermarried.
+set -eu
+terms=$(dirname "$0")/../book/terms.csv
+
+# Writes clan.csv with an awk program, which calls person(number, sex, rank, father, mother).
+make_clan() {
+  echo number,name,sex,generation,born,rank,father,mother,adoptive_father,adoptive_mother,spouses > clan.csv
+  awk 'function person(n, sex, rank, father, mother) {
+         print n ",p" n "," sex ",1,," rank "," father "," mother ",,,"
+       }
+       BEGIN {'"$1"'}' >> clan.csv
+}
+
+two_sons_each='person(1, "M"); for (n = 2; n <= size; n++) person(n, "M", n % 2 + 1, int(n / 2))'
+
+echo "every pair of 1,000 people"
+make_clan "size = 1000; $two_sons_each"
+"$PROGRAM" compare clan.csv "$terms" > out
+tail -n 1 out | grep -q '^999000 compared'
+
+echo "one speaker among 200,000"
+make_clan "size = 200000; $two_sons_each"
+"$PROGRAM" compare clan.csv "$terms" --from 200000 > out
+tail -n 1 out | grep -q '^199999 compared'
+
+echo "a line of 100,000 generations"
+make_clan 'person(0, "M"); for (n = 1; n <= 100000; n++) person(n, "M", 1, n - 1)'
+"$PROGRAM" term clan.csv "$terms" 100000 0 > out
+grep -q ', 100,000 generations above$' out
+
+echo "100,000 brothers, ranked against their record numbers"
+make_clan 'person(0, "M"); for (n = 1; n <= 100000; n++) person(n, "M", 100001 - n, 0)'
+"$PROGRAM" term clan.csv "$terms" 1 2 > out
+grep -q 'both lines: 兄,' out
+
+# Each man's father's mother is a sister of his mother's father, which doubles the closest routes.
+echo "2^60 routes that tie"
+make_clan 'for (n = 0; n < 300; n += 5) {
+    person(n, "M", "", n + 1, n + 2)
+    person(n + 1, "M", "", "", n + 3); person(n + 2, "F", "", n + 4)
+    person(n + 3, "F", "", n + 5); person(n + 4, "M", "", n + 5)
+  }
+  person(300, "M")'
+"$PROGRAM" term clan.csv "$terms" 0 300 > out
+test "$(grep -c ', 180 generations above$' out)" = 1
