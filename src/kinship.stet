@@ -15,6 +15,8 @@ pub type Kinship { birth: Tree, adoptive: Tree, terms: Terms }
   claim @birth.line is :birth and @adoptive.line is :adoptive
 
 pub fn Kinship.new(clan: Clan, take terms: Terms) -> Kinship {
+  claim result.birth.clan == clan and result.adoptive.clan == clan and result.terms == old terms
+
   Kinship { birth: Tree(clan, :birth), adoptive: Tree(clan, :adoptive), terms }
 }
 
@@ -24,7 +26,8 @@ pub type Viewpoint { birth: Search, adoptive: Search, terms: read Terms }
   claim @birth.start == @adoptive.start
 
 pub fn Kinship.viewpoint(self, speaker: Id) -> Viewpoint {
-  claim result.birth.start == speaker
+  claim result.birth.start == speaker and result.terms == @terms
+  claim result.birth.tree.clan == @birth.clan and result.adoptive.tree.clan == @adoptive.clan
 
   longest_named = @terms.longest_named()
   Viewpoint {
