@@ -161,7 +161,6 @@ fn Search.route(self, position: Size) -> List<Hop> {
 
   var hops = List<Hop>(), at = position
   while @trails[at].last is some((earlier, hop)) {
-    invariant at < @trails.size
     invariant is_route(@tree, @trails[at].end, @trails[position].end, hops.reversed())
 
     hops.push(hop)
