@@ -123,6 +123,8 @@ fn joins_mother_and_child(tree: Tree, hop: Hop) -> Bool {
 fn Search.offer(edit self, trail: Trail) {
   proved require follows(@tree, @start, @trails, @trails.size, trail)
 
+  if trail.phase is :by_marriage and @is_detour(trail) { return }
+
   edit rivals = @closest[trail.end][Int(trail.phase)]
   if rivals.first() is some(first) {
     best = @trails[first].cost()
@@ -139,6 +141,15 @@ fn Search.offer(edit self, trail: Trail) {
   @trails.push(trail)
 }
 
+// Whether a shorter trail reaches the same person. One by marriage can then never lead to an
+// answer. Without this, a trail would come back to a father through each child, and then fan out
+// again.
+fn Search.is_detour(self, trail: Trail) -> Bool {
+  @closest[trail.end].any(
+    positions => positions.first() is some(at) and @trails[at].hop_count < trail.hop_count
+  )
+}
+
 // Returns the closest routes by descent, and then the closest by marriage unless they're longer.
 pub fn Search.routes_to(self, end: Id) -> List<List<Hop>> {
   claim every route in result { is_route(@tree, @start, end, route) }
@@ -147,10 +158,10 @@ pub fn Search.routes_to(self, end: Id) -> List<List<Hop>> {
   var found = rising + falling
   if found.map(at => @trails[at].cost()).min() is some(best) {
     found.retain(at => @trails[at].cost() == best)
-    found.append(by_marriage.filter(at => @trails[at].hop_count <= best.0))
-  } else {
-    found.extend(by_marriage)
   }
+
+  // Any that were longer have been dropped as detours.
+  found.extend(by_marriage)
 
   found.map(at => @route(at))
 }
