@@ -11,13 +11,37 @@
   only dates can say whether a sister is older than her brother.
 - **Which term is right for someone who is related in two ways?** Here it's the closest tie by
   descent, and also a tie by marriage that's at least as close. Equal ties are all given.
+- **Should one row cover distant kin, as 族兄 and 族叔 do?** Here each row is one exact path, so a
+  distant relative gets a path and a generation but no term until the editors add the row.
 
 ## Rules that must always hold
 1. Renumbering the records never changes a term.
 2. When birth order is unknown, elder or younger is never guessed.
 3. If one person is two generations above another along a path, the reverse lookup places the other
    exactly two below. The same goes for any other distance.
-4. Birth and adoptive lines are never mixed: an adoption changes nothing in the birth line, and the
-   adoptive line never joins an adopted child to the birth parents as their child.
+4. Birth and adoptive lines are never mixed: an adoption changes nothing in the birth line, and in the
+   adoptive line an adopted child's only parents are the adoptive ones.
 5. Every term is one from the editors' table, for a path that's really in the records.
 6. The comparison misses no label that the table contradicts, and shows the path behind each one.
+
+## Other rules
+- Birth order comes from the two people's own records. It isn't inferred through a third person,
+  or from their fathers' order.
+- A rank stays with the birth father, so only dates order an adopted child among the new siblings.
+- Two parents count as married only if `spouses` says so. Otherwise they're related through their
+  child, as in `son > mother`.
+- If tied paths are longer than every row of the table, one is shown for each generation distance.
+  Which one may depend on the order of the rows, but none of them has a term.
+- Within a line, paths with terms come first, and then the shortest. `compare` follows the order
+  of the clan's rows. If both lines have the same paths, they're printed once, as "both lines".
+- A path with no term is shown with the words of the row that would name it.
+- A clan is refused, at its first mistake, for a repeated or missing record number, a parent of the
+  wrong sex, someone who is their own spouse or ancestor, or a father's sons or daughters whose
+  ranks repeat or contradict their dates.
+- A table is refused for a row that an earlier one hides, an order or an adoption on a step that
+  can't have one, or `father > son` in place of `brother`.
+- Any month may have days 1 to 31, so that lunar dates can be written. There's no leap month, so
+  give just the year for a birth in one.
+- A name that several people share has to be given as a number, and a person can't be looked up
+  from their own viewpoint.
+- Control characters in a name or a term are printed as U+FFFD.
