@@ -30,8 +30,8 @@
 - A rank stays with the birth father, so only dates order an adopted child among the new siblings.
 - Two parents count as married only if `spouses` says so. Otherwise they're related through their
   child, as in `son > mother`.
-- If tied paths are longer than every row of the table, one is shown for each generation distance.
-  Which one may depend on the order of the rows, but none of them has a term.
+- If tied paths are longer than every row of the table, one by descent and one by marriage is shown
+  for each generation distance. Which one may depend on the order of the rows, but none has a term.
 - Within a line, paths with terms come first, and then the shortest. `compare` follows the order
   of the clan's rows. If both lines have the same paths, they're printed once, as "both lines".
 - A path with no term is shown with the words of the row that would name it.

@@ -27,7 +27,7 @@ fn date(edit rng: random.Rng, position: Int) -> Text {
   ["", "{year}", "{year}-{month}", "{year}-{month}-15"][rng.below(4)]
 }
 
-pub fn invent(seed: u64, size: Int) -> List<Invented> {
+fn scattered(seed: u64, size: Int) -> List<Invented> {
   var rng = random.new(seed), people = List<Invented>()
   for position in 0..size {
     is_male = rng.below(5) < 3
@@ -51,6 +51,49 @@ pub fn invent(seed: u64, size: Int) -> List<Invented> {
   }
 
   people
+}
+
+// Each generation has two men and two women, who nearly all have parents in the one before. So more
+// routes tie than in a scattered clan.
+fn intermarried(seed: u64, size: Int) -> List<Invented> {
+  var rng = random.new(seed), people = List<Invented>()
+  for position in 0..size {
+    is_male = position % 4 < 2
+    elders_start = position / 4 * 4 - 4
+    father = one_of_two(edit rng, elders_start, 80)
+    elders = people.count(other => other.father == father and other.is_male == is_male)
+
+    // A man may marry into the generation before his, so that routes can tie at different
+    // distances.
+    spouses_start = elders_start + if is_male { 2 } else { 4 }
+    person = Invented {
+      is_male,
+      father,
+      mother: one_of_two(edit rng, elders_start + 2, 80),
+      adoptive_father: one_of_two(edit rng, elders_start, 15),
+      adoptive_mother: one_of_two(edit rng, elders_start + 2, 10),
+      spouses: [one_of_two(edit rng, spouses_start, 40)].filter_map(spouse => spouse),
+      born: date(edit rng, position),
+      rank: if rng.below(2) == 0 { elders + 1 } else { none },
+    }
+
+    people.push(person)
+  }
+
+  people
+}
+
+fn one_of_two(edit rng: random.Rng, first: Int, percent: Int) -> Int? {
+  if first < 0 or rng.below(100) >= percent { none } else { first + rng.below(2) }
+}
+
+pub type Shape = scattered | intermarried
+
+pub fn invent(shape: Shape, seed: u64, size: Int) -> List<Invented> {
+  match shape {
+    :scattered => scattered(seed, size)
+    :intermarried => intermarried(seed, size)
+  }
 }
 
 // Writes the clan's file, with the record number `numbers[position]` for each person. The rows are

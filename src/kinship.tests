@@ -1,8 +1,8 @@
 // These tests use the table in book/, first with the clan there and then with generated ones.
 import random
 import ./book { Book }
-import ./invented { Invented, file_of, invent }
-import ./model
+import ./invented { Invented, Shape, file_of, invent }
+import ./model { Traced }
 import ./samples { clan_text, terms_text }
 
 fn calls(speaker: Str, relative: Str, line: Line = :birth) -> Text {
@@ -90,20 +90,70 @@ fn in_order(people: [Invented]) -> List<Int> { List.filled_by(people.size, at =>
 
 fn terms_of(found: [Relation]) -> List<Text?> { found.map(relation => relation.term) }
 
-test "renumbering and reordering the records never changes a term" (seed: u64) {
-  people = invent(seed, 14)
+fn expect_same_when_renumbered(people: [Invented], terms: Terms, seed: u64) {
   var numbers = in_order(people).map(at => at * 7 - 20), rng = random.new(seed)
   rng.shuffle(edit numbers)
-  renumbered = all_answers(people, numbers)
-  for pair, before in all_answers(people, in_order(people)) {
+  renumbered = all_answers(people, numbers, terms)
+  for pair, before in all_answers(people, in_order(people), terms) {
     after = renumbered.get(pair) else panic("it has the same people")
     expect terms_of(after.birth) == terms_of(before.birth)
     expect terms_of(after.adoptive) == terms_of(before.adoptive)
+    expect distances(after.birth, 1) == distances(before.birth, 1)
+    expect distances(after.adoptive, 1) == distances(before.adoptive, 1)
   }
 }
 
-test "elder and younger are never wrong about the facts that the records hide" (seed: u64) {
-  people = invent(seed, 14)
+test "renumbering and reordering the records never changes a term" (shape: Shape, seed: u64) {
+  expect_same_when_renumbered(invent(shape, seed, 14), shipped_terms, seed)
+}
+
+type HopLimit = Int where 0 <= it <= 5
+
+// A table with a term of its own for each of the clan's paths, up to this many hops. Longer ties
+// are dropped, and dropping a shorter one would lose a term.
+fn terms_up_to(limit: HopLimit, people: [Invented]) -> Terms {
+  var paths = Set<Text>()
+  for _, answer in all_answers(people, in_order(people), table_of_length(limit)) {
+    for relation in answer.birth + answer.adoptive {
+      if relation.route.size <= limit { paths.add(words(relation)) }
+    }
+  }
+
+  // A row with fewer words would hide one that has more.
+  rows = paths.keys().sorted_by(path => -path.count(" ")).map(path => "{path},{path}\n")
+  Terms.parse("path,term\n" + rows.join(""))
+}
+
+fn table_of_length(hops: Size) -> Terms {
+  Terms.parse(if hops == 0 { "path,term" } else { "path,term\n{"son > ".repeat(hops - 1)}son,孙" })
+}
+
+fn words(relation: Relation) -> Text { relation.steps.map(step => step.words()).join(" > ") }
+
+test "renumbering changes no term when ties are dropped" (seed: u64, limit: HopLimit) {
+  people = invent(:intermarried, seed, 14)
+  expect_same_when_renumbered(people, terms_up_to(limit, people), seed)
+}
+
+// The tests of dropped ties would show nothing if the generated clans had none.
+test "in most intermarried clans, the order of the rows decides which tie is kept" {
+  terms = table_of_length(1)
+  clans = List.filled_by(20, seed => invent(:intermarried, u64(seed), 14))
+  affected = clans.count(people => {
+    backward = all_answers(people, in_order(people).reversed(), terms)
+    all_answers(people, in_order(people), terms).any(
+      (pair, answer) => backward[pair].birth.map(words).sorted() != answer.birth.map(words).sorted()
+    )
+  })
+
+  expect affected > 10
+}
+
+test "elder and younger are never wrong about the facts that the records hide" (
+  shape: Shape,
+  seed: u64,
+) {
+  people = invent(shape, seed, 14)
   for _, answer in all_answers(people, in_order(people)) {
     for step in (answer.birth + answer.adoptive).flat_map(relation => relation.steps) {
       order = step.seniority else continue
@@ -116,9 +166,14 @@ fn distances(found: [Relation], sign: Int) -> Set<Int> {
   Set.of(found.map(relation => sign * tree.generations(relation.route)))
 }
 
-test "the reverse lookup is as many generations below as the lookup is above" (seed: u64) {
-  people = invent(seed, 14)
-  answers = all_answers(people, in_order(people))
+test "the reverse lookup is as many generations below as the lookup is above" (
+  shape: Shape,
+  seed: u64,
+  limit: HopLimit?,
+) {
+  people = invent(shape, seed, 14)
+  terms = if limit is some(hops) { table_of_length(hops) } else { shipped_terms }
+  answers = all_answers(people, in_order(people), terms)
   for (from, to), there in answers {
     back = answers.get((to, from)) else panic("every pair has an answer")
     expect distances(back.birth, -1) == distances(there.birth, 1)
@@ -126,8 +181,8 @@ test "the reverse lookup is as many generations below as the lookup is above" (s
   }
 }
 
-test "an adoption changes nothing in the birth line" (seed: u64) {
-  people = invent(seed, 14)
+test "an adoption changes nothing in the birth line" (shape: Shape, seed: u64) {
+  people = invent(shape, seed, 14)
   unadopted =
     people.map(person => Invented { ..person, adoptive_father: none, adoptive_mother: none })
   with_adoptions = all_answers(people, in_order(people))
@@ -137,24 +192,52 @@ test "an adoption changes nothing in the birth line" (seed: u64) {
   }
 }
 
-test "the paths are those that a plain search of every walk finds" (seed: u64, line: Line) {
-  people = invent(seed, 8)
+fn traced(relation: Relation) -> Traced {
+  links = relation.route.map(hop => hop.link.name).join(" ")
+  Traced {
+    people: relation.route.map(hop => Int(hop.to)),
+    words: words(relation),
+    generations: tree.generations(relation.route),
+    is_descent: not links.contains("spouse") and not links.contains("child parent"),
+  }
+}
 
-  // No path among eight people is longer than this one, so every tie is kept.
-  terms = Terms.parse("path,term\n{"son > ".repeat(6)}son,仍孙")
-  answers = all_answers(people, in_order(people), terms)
+// Of the ties that are too long to have terms, any one may be kept for each kind and distance.
+fn expect_paths_of_model(people: [Invented], line: Line, longest_named: Size) {
+  answers = all_answers(people, in_order(people), table_of_length(longest_named))
   for from in 0..people.size {
     for to, expected in model.paths_from(people, line, from) {
       if from == to { continue }
       answer = answers.get((from, to)) else panic("every pair has an answer")
-      found = (if line is :birth { answer.birth } else { answer.adoptive }).map(
-        relation => (
-          relation.steps.map(step => step.words()).join(" > "),
-          tree.generations(relation.route),
-        )
-      )
-
-      expect found.sorted() == expected
+      found = (if line is :birth { answer.birth } else { answer.adoptive }).map(traced)
+      expect found.all(path => expected.has(path))
+      for path in expected {
+        if path.people.size <= longest_named {
+          expect found.count(each => each == path) == expected.count(each => each == path)
+        } else {
+          expect found.count(
+            each => each.is_descent == path.is_descent and each.generations == path.generations
+          ) == 1
+        }
+      }
     }
   }
+}
+
+test "the paths are those that a plain search of every walk finds" (
+  shape: Shape,
+  seed: u64,
+  line: Line,
+) {
+  // No path among eight people has more than seven hops, so every tie is kept.
+  expect_paths_of_model(invent(shape, seed, 8), line, 7)
+}
+
+test "with a short table, only the ties that can't have terms are dropped" (
+  shape: Shape,
+  seed: u64,
+  line: Line,
+  limit: HopLimit,
+) {
+  expect_paths_of_model(invent(shape, seed, 8), line, limit)
 }

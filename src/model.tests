@@ -114,8 +114,11 @@ fn describe(clan: [Invented], walk: Walk) -> Text {
   words.join(" > ")
 }
 
-// For each relative, returns the closest paths from the speaker and their generations, sorted.
-pub fn paths_from(clan: [Invented], line: Line, speaker: Int) -> List<List<(Text, Int)>> {
+// `people` has everyone along the path, after the speaker.
+pub data Traced { people: List<Int>, words: Text, generations: Int, is_descent: Bool }
+
+// For each relative, returns the closest paths from the speaker.
+pub fn paths_from(clan: [Invented], line: Line, speaker: Int) -> List<List<Traced>> {
   var all = List<Walk>()
   explore(clan, line, Walk { people: [speaker], moves: "" }, edit all)
   List.filled_by(clan.size, relative => {
@@ -123,6 +126,11 @@ pub fn paths_from(clan: [Invented], line: Line, speaker: Int) -> List<List<(Text
     descent = closest(clan, walks.filter(is_descent))
     marriage = closest(clan, walks.filter(walk => not is_descent(walk)))
       .filter(walk => descent.all(other => walk.moves.size <= other.moves.size))
-    (descent + marriage).map(walk => (describe(clan, walk), level(walk, walk.moves.size))).sorted()
+    (descent + marriage).map(walk => Traced {
+      people: copy walk.people[1..],
+      words: describe(clan, walk),
+      generations: level(walk, walk.moves.size),
+      is_descent: is_descent(walk),
+    })
   })
 }
