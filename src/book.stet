@@ -1,14 +1,59 @@
 // Joins the records into a Clan, and refuses a book that contradicts itself.
 import graph
 import ./birth { Birth, BirthDate, Rank, Sex }
-import ./clan { Clan, Id, Line, Parents, Person }
+import ./clan { Clan, Id, Line, Parents, Person, are_marriages_mutual, has_real_parents }
 import ./records { Record, RecordNumber }
 import ./sheet { Mistake }
 
 // A person has the same position in `records` and in `clan.people`.
 pub type Book { pub readonly records: List<Record>, pub readonly clan: Clan }
+  claim is_transcript(@records, @clan.people)
+
+// Whether the people have all that the records say of births, parents and marriages, and no more.
+pub spec fn is_transcript(all: [Record], people: [Person]) -> Bool {
+  people.size == all.size
+    and has_unique_numbers(all)
+    and (every id, record in all { is_person_of(all, record, people[id]) })
+    and every id in 0..all.size {
+      every other in 0..all.size {
+        people[id].spouses.has(other) == are_married(all[id], all[other])
+      }
+    }
+}
+
+spec fn has_unique_numbers(all: [Record]) -> Bool {
+  every id in 0..all.size {
+    every other in 0..id { all[other].number != all[id].number }
+  }
+}
+
+spec fn is_person_of(all: [Record], record: Record, person: Person) -> Bool {
+  adopters = person.adopted_by else Parents { father: none, mother: none }
+  person.birth.sex == record.sex
+    and person.birth.date == record.born
+    and person.birth.rank == record.rank
+    and refers_to(all, record.father, person.birth.father)
+    and refers_to(all, record.father, person.born_to.father)
+    and refers_to(all, record.mother, person.born_to.mother)
+    and refers_to(all, record.adoptive_father, adopters.father)
+    and refers_to(all, record.adoptive_mother, adopters.mother)
+    and (person.adopted_by is none)
+      == (record.adoptive_father is none and record.adoptive_mother is none)
+}
+
+// Whether the cell has that person's record number, or else is blank and there's no such person.
+spec fn refers_to(all: [Record], cell: RecordNumber?, person: Id?) -> Bool {
+  id = person else return cell is none
+  id < all.size and cell == all[id].number
+}
+
+spec fn are_married(a: Record, b: Record) -> Bool {
+  a.spouses.has(b.number) or b.spouses.has(a.number)
+}
 
 pub fn Book.parse(text: Str) -> Book {
+  claim if succeeds { result.records == records.parse(text) }
+
   all = records.parse(text)
   book = Book { clan: link(all), records: all }
   for line in Line.all { book.check_ancestry(line) }
@@ -36,10 +81,17 @@ pub fn Book.matches(self, who: Str) -> List<Id> {
 
 // Finds records by their numbers.
 type Index { records: [Record], ids: Map<RecordNumber, Id> }
+  claim every number, id in @ids { id < @records.size and @records[id].number == number }
+  claim every id, record in @records { @ids.get(record.number) == id }
 
 fn Index.new(all: [Record]) -> Index {
+  claim if succeeds { result.records == all }
+
   var ids = Map<RecordNumber, Id>()
   for id, record in all {
+    invariant every number, at in ids { at < id and all[at].number == number }
+    invariant every at in 0..id { ids.get(all[at].number) == at }
+
     if ids.get(record.number) is some(first) {
       fail mistake(record, "number {record.number} is also used on line {all[first].line}")
     }
@@ -72,6 +124,10 @@ fn Index.parents(self, child: Record, father: RecordNumber?, mother: RecordNumbe
 }
 
 fn Index.person(self, record: Record) -> Person {
+  claim if succeeds {
+    is_person_of(@records, record, result) and result.spouses.is_empty()
+  }
+
   born_to = @parents(record, record.father, record.mother)
   adopters = @parents(record, record.adoptive_father, record.adoptive_mother)
   Person {
@@ -83,10 +139,25 @@ fn Index.person(self, record: Record) -> Person {
 }
 
 fn link(all: [Record]) -> Clan {
+  claim if succeeds { is_transcript(all, result.people) }
+
   index = Index.new(all)
   var people = all.map(record => index.person(record))
   for id, record in all {
-    for number in record.spouses {
+    invariant people.size == all.size
+    invariant every at in 0..all.size { is_person_of(all, all[at], people[at]) }
+    invariant are_marriages_mutual(people)
+    invariant has_only_recorded_marriages(all, people)
+    invariant every done in 0..id { has_marriages(all, people[done], all[done].spouses) }
+
+    for next, number in record.spouses {
+      invariant people.size == all.size
+      invariant every at in 0..all.size { is_person_of(all, all[at], people[at]) }
+      invariant are_marriages_mutual(people)
+      invariant has_only_recorded_marriages(all, people)
+      invariant every done in 0..id { has_marriages(all, people[done], all[done].spouses) }
+      invariant has_marriages(all, people[id], record.spouses[..next])
+
       spouse = index.find(record, number)
       if spouse == id { fail mistake(record, "a person can't be their own spouse") }
       people[id].spouses.push_unique(spouse)
@@ -94,7 +165,19 @@ fn link(all: [Record]) -> Clan {
     }
   }
 
-  Clan { people }
+  Clan(people)
+}
+
+spec fn has_only_recorded_marriages(all: [Record], people: [Person]) -> Bool {
+  people.size == all.size and every id, person in people {
+    every spouse in person.spouses { spouse < all.size and are_married(all[id], all[spouse]) }
+  }
+}
+
+spec fn has_marriages(all: [Record], person: Person, numbers: [RecordNumber]) -> Bool {
+  every id, record in all {
+    if numbers.has(record.number) { person.spouses.has(id) }
+  }
 }
 
 fn Book.check_ancestry(self, line: Line) {
