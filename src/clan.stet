@@ -45,7 +45,11 @@ pub spec fn are_marriages_mutual(people: [Person]) -> Bool {
 
 pub fn Parents.has(self, id: Id) -> Bool { @father == id or @mother == id }
 
-pub fn Parents.list(self) -> List<Id> { [@father, @mother].filter_map(parent => parent) }
+pub fn Parents.list(self) -> List<Id> {
+  claim every id: Id { result.has(id) == (@father == id or @mother == id) }
+
+  [@father, @mother].filter_map(parent => parent)
+}
 
 // In the adoptive line, the adoptive parents take the place of both birth parents.
 pub fn Person.parents(self, line: Line) -> Parents {

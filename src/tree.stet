@@ -38,18 +38,68 @@ pub type Tree {
   claim every id, hops in @hops {
     every hop in hops { hop.from == id and is_recorded(@clan, @line, hop) }
   }
+  // No recorded link is left out.
+  claim @hops.size == @clan.people.size
+  claim every hop: Hop {
+    if is_recorded(@clan, @line, hop) { is_listed(@hops, hop) }
+  }
+
+spec fn is_listed(hops: [List<Hop>], hop: Hop) -> Bool {
+  hop.from < hops.size and hops[hop.from].has(hop)
+}
+
+// The person whose record shows the hop.
+spec fn recorded_on(hop: Hop) -> Id {
+  if hop.link is :child { hop.to } else { hop.from }
+}
+
+spec fn lists_records_before(clan: Clan, line: Line, hops: [List<Hop>], end: Int) -> Bool {
+  every hop: Hop {
+    if is_recorded(clan, line, hop) and recorded_on(hop) < end { is_listed(hops, hop) }
+  }
+}
+
+spec fn lists_parents(hops: [List<Hop>], id: Id, parents: [Id]) -> Bool {
+  every parent in parents {
+    is_listed(hops, Hop { from: id, link: :parent, to: parent })
+      and is_listed(hops, Hop { from: parent, link: :child, to: id })
+  }
+}
+
+spec fn lists_only_recorded(clan: Clan, line: Line, all: [List<Hop>]) -> Bool {
+  every id, hops in all {
+    every hop in hops { hop.from == id and is_recorded(clan, line, hop) }
+  }
+}
 
 pub fn Tree.new(clan: Clan, line: Line) -> Tree {
   claim result.clan == clan and result.line == line
 
   var hops = List.filled(clan.people.size, List<Hop>())
   for id, person in clan.people {
-    for parent in person.parents(line).list() {
+    invariant lists_only_recorded(clan, line, hops)
+    invariant lists_records_before(clan, line, hops, id)
+
+    parents = person.parents(line).list()
+    for done, parent in parents {
+      invariant lists_only_recorded(clan, line, hops)
+      invariant lists_records_before(clan, line, hops, id)
+      invariant lists_parents(hops, id, parents[..done])
+
       hops[id].push(Hop { from: id, link: :parent, to: parent })
       hops[parent].push(Hop { from: parent, link: :child, to: id })
     }
 
-    for spouse in person.spouses { hops[id].push(Hop { from: id, link: :spouse, to: spouse }) }
+    for done, spouse in person.spouses {
+      invariant lists_only_recorded(clan, line, hops)
+      invariant lists_records_before(clan, line, hops, id)
+      invariant lists_parents(hops, id, parents)
+      invariant every earlier in person.spouses[..done] {
+        is_listed(hops, Hop { from: id, link: :spouse, to: earlier })
+      }
+
+      hops[id].push(Hop { from: id, link: :spouse, to: spouse })
+    }
   }
 
   Tree { clan, line, hops }
