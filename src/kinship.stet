@@ -1,7 +1,7 @@
 // Names relatives, by tracing each line of the clan and matching the path to the editors' table.
 import ./clan { Clan, Id, Line }
 import ./search { Search, is_route }
-import ./steps { Step, has_recorded_order }
+import ./steps { Step, describes, has_recorded_order }
 import ./terms { Terms, is_term_for }
 import ./tree { Hop, Tree }
 
@@ -39,6 +39,7 @@ pub fn Kinship.viewpoint(self, speaker: Id) -> Viewpoint {
 
 spec fn is_sound(search: Search, terms: Terms, relative: Id, relation: Relation) -> Bool {
   is_route(search.tree, search.start, relative, relation.route)
+    and describes(search.tree.clan, relation.route, relation.steps)
     and is_term_for(terms, relation.steps, relation.term)
     and every step in relation.steps { has_recorded_order(search.tree.clan, step) }
 }

@@ -45,13 +45,84 @@ pub spec fn has_recorded_order(clan: Clan, step: Step) -> Bool {
     and step.seniority == seniority(relative.birth, other.birth)
 }
 
+// Whether the steps account for the whole route, in order, and each says the truth of its hops.
+pub spec fn describes(clan: Clan, route: [Hop], steps: [Step]) -> Bool {
+  step = steps.last() else return route.size == 0
+  step.kin.hop_count <= route.size
+    and describes_end(clan, route, step)
+    and describes(clan, route[..route.size - step.kin.hop_count], steps[..steps.size - 1])
+}
+
+// Whether the step is right about the route's last hop, or for a sibling, its last two.
+spec fn describes_end(clan: Clan, route: [Hop], step: Step) -> Bool {
+  hop = route.last() else return false
+  is_sibling = ends_at_sibling(clan, route)
+  names_kin(step.kin, hop.link, is_male(clan, hop.to), is_sibling)
+    and step.person == hop.to
+    and step.is_adoptive
+      == (crosses_adoption(clan, hop)
+        or (is_sibling and crosses_adoption(clan, route[route.size - 2])))
+    and step.peer == (if hop.link is :child { latest_below(route, 0) } else { none })
+    and has_recorded_order(clan, step)
+}
+
+spec fn names_kin(kin: Kin, link: Link, is_man: Bool, is_sibling: Bool) -> Bool {
+  is_man == (kin is :father | :son | :brother | :husband) and match kin {
+    :father | :mother => link is :parent
+    :son | :daughter => link is :child and not is_sibling
+    :brother | :sister => is_sibling
+    :husband | :wife => link is :spouse
+  }
+}
+
+spec fn is_male(clan: Clan, id: Id) -> Bool {
+  clan.people.get(id) is some(person) and person.birth.sex is :male
+}
+
+// Whether the route ends by going up to a father, and down to a child of his.
+spec fn ends_at_sibling(clan: Clan, route: [Hop]) -> Bool {
+  route.size >= 2
+    and route[route.size - 2].link is :parent
+    and is_male(clan, route[route.size - 2].to)
+    and route[route.size - 1].link is :child
+}
+
+// Whether the hop joins a child to a parent that the child wasn't born to.
+spec fn crosses_adoption(clan: Clan, hop: Hop) -> Bool {
+  (child, parent) = if hop.link is :parent { (hop.from, hop.to) } else { (hop.to, hop.from) }
+  hop.link is not :spouse
+    and clan.people.get(child) is some(person)
+    and person.born_to.father != parent
+    and person.born_to.mother != parent
+}
+
+// Of the people before the route's end, the latest who is `depth` generations below that end.
+spec fn latest_below(route: [Hop], depth: Int) -> Id? {
+  claim if depth > route.size { result is none }
+
+  hop = route.last() else return none
+  if hop.link.rise == depth {
+    hop.from
+  } else {
+    latest_below(route[..route.size - 1], depth - hop.link.rise)
+  }
+}
+
 pub fn along(clan: Clan, route: [Hop]) -> List<Step> {
+  claim describes(clan, route, result)
   claim every step in result { has_recorded_order(clan, step) }
 
   // The path goes up from each of these people, and hasn't yet come back to their generation.
   var left_below = List<Id>()
   var steps = List<Step>()
-  for hop in route {
+  for at, hop in route {
+    invariant describes(clan, route[..at], steps)
+    invariant every step in steps { has_recorded_order(clan, step) }
+    invariant left_below.size <= at
+    invariant every depth in 1..route.size + 2 {
+      latest_below(route[..at], depth) == left_below.get(left_below.size - depth)
+    }
+
     if hop.link is :parent { left_below.push(hop.from) }
     peer = if hop.link is :child { left_below.pop() } else { none }
     birth = clan.people[hop.to].birth
