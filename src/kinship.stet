@@ -1,6 +1,7 @@
 // Names relatives, by tracing each line of the clan and matching the path to the editors' table.
 import ./clan { Clan, Id, Line }
-import ./search { Search, is_route }
+import ./routes { is_route }
+import ./search { Search }
 import ./steps { Step, describes, has_recorded_order }
 import ./terms { Terms, is_term_for }
 import ./tree { Hop, Tree }
@@ -24,6 +25,7 @@ pub fn Kinship.new(clan: Clan, take terms: Terms) -> Kinship {
 pub type Viewpoint { birth: Search, adoptive: Search, terms: read Terms }
   claim @birth.tree.line is :birth and @adoptive.tree.line is :adoptive
   claim @birth.start == @adoptive.start
+  claim @birth.is_finished() and @adoptive.is_finished()
 
 pub fn Kinship.viewpoint(self, speaker: Id) -> Viewpoint {
   claim result.birth.start == speaker and result.terms == @terms
@@ -55,6 +57,7 @@ pub fn Viewpoint.answer(self, relative: Id) -> Answer {
 }
 
 fn relations(search: Search, terms: Terms, relative: Id) -> List<Relation> {
+  proved require search.is_finished()
   claim every relation in result { is_sound(search, terms, relative, relation) }
 
   var found = List<Relation>()

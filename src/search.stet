@@ -3,7 +3,13 @@
 // A route by descent goes up to a common ancestor and then down. Any other is by marriage. Of two
 // routes, the closer has fewer hops, or else fewer links between a mother and her child. Neither
 // count depends on the direction or on the order of the records, and routes that tie are all kept.
+part proofs/search
+
 import ./clan { Id }
+import ./routes {
+  are_closest_routes, represents, gives_way, height, is_closer, is_closest, is_descent, is_route,
+  is_through_mother, mothers,
+}
 import ./tree { Hop, Link, Tree, is_recorded }
 
 table Phase {
@@ -27,47 +33,64 @@ data Trail {
   hop_count: Int,
   mother_count: Int,
   generations: Int,
+  route: ProofOnly<List<Hop>>,
 }
 
 fn Trail.cost(self) -> (Int, Int) { (@hop_count, @mother_count) }
 
-// Whether the trail adds one recorded hop to an earlier trail, or else stays at the start.
-spec fn follows(tree: Tree, start: Id, trails: [Trail], at: Int, trail: Trail) -> Bool {
-  (earlier, hop) = trail.last else return trail.end == start
-  earlier < at <= trails.size
-    and hop.from == trails[earlier].end
-    and hop.to == trail.end
-    and is_recorded(tree.clan, tree.line, hop)
-}
-
-// Whether the hops lead from `start` to `end`, and each is recorded in the tree's line.
-pub spec fn is_route(tree: Tree, start: Id, end: Id, hops: [Hop]) -> Bool {
-  if hops.size == 0 { return start == end }
-  hops[0].from == start
-    and hops[hops.size - 1].to == end
-    and every at in 1..hops.size { hops[at - 1].to == hops[at].from }
-    and every hop in hops { is_recorded(tree.clan, tree.line, hop) }
+// Whether the trail adds one hop to an earlier trail, or else has none.
+spec fn follows(trails: [Trail], at: Int, trail: Trail) -> Bool {
+  (earlier, hop) = trail.last else return trail.route.size == 0
+  earlier < at <= trails.size and trail.route == trails[earlier].route + [hop]
 }
 
 pub type Search {
   pub readonly tree: read Tree,
   pub readonly start: Id,
-  longest_named: Size,
+  pub readonly longest_named: Size,
   trails: List<Trail>,
   // The positions of the closest trails, for each person and phase.
   closest: List<[List<Size>; 3]>,
 }
-  claim every at, trail in @trails { follows(@tree, @start, @trails, at, trail) }
+  claim every at, trail in @trails { follows(@trails, at, trail) }
+  claim every trail in @trails { is_measured(@tree, @start, trail) }
   claim every id, phases in @closest {
-    every positions in phases {
-      every at in positions { at < @trails.size and @trails[at].end == id }
+    every phase, positions in phases {
+      every at in positions {
+        at < @trails.size and @trails[at].end == id and Int(@trails[at].phase) == phase
+      }
     }
   }
+  // A trail is kept just as long as no rival is closer.
+  claim every at, trail in @trails {
+    trail.end < @closest.size
+      and @closest[trail.end][Int(trail.phase)].first() is some(best)
+      and best < @trails.size
+      and if @closest[trail.end][Int(trail.phase)].any(kept => kept == at) {
+        @trails[best].cost() == trail.cost()
+      } else {
+        @trails[best].cost() < trail.cost()
+      }
+  }
+  // No trail by marriage is longer than another to the same person.
+  claim every trail in @trails {
+    every other in @trails {
+      if trail.phase is :by_marriage and other.end == trail.end {
+        trail.hop_count <= other.hop_count
+      }
+    }
+  }
+
+// Whether the search has begun at the start, and has extended every trail that it kept.
+pub spec fn Search.is_finished(self) -> Bool {
+  covers(@tree, @longest_named, @trails, @start, []) and @has_extended(@trails.size)
+}
 
 // No route of more than `longest_named` hops can have a term. Past that, ties are kept only if they
 // end in different generations, since intermarriage can double their number at each generation.
 pub fn Search.new(tree: Tree, start: Id, longest_named: Size) -> Search {
   claim identical(result.tree, tree) and result.start == start
+  claim result.longest_named == longest_named and result.is_finished()
 
   var search = Search {
     tree,
@@ -84,14 +107,34 @@ pub fn Search.new(tree: Tree, start: Id, longest_named: Size) -> Search {
     hop_count: 0,
     mother_count: 0,
     generations: 0,
+    route: proof_only([]),
   })
 
   // This is breadth first, so a trail has met all of its rivals before it's extended.
   var next = 0
   while next < search.trails.size {
+    invariant identical(search.tree, tree)
+      and search.start == start
+      and search.longest_named == longest_named
+    invariant 0 <= next <= search.trails.size
+    invariant covers(tree, longest_named, search.trails, start, [])
+    invariant search.has_extended(next)
+    invariant is_breadth_first(search.trails, next)
+
     trail = search.trails[next]
     if search.closest[trail.end][Int(trail.phase)].has(next) {
-      for hop in tree.hops[trail.end] { search.offer(extended(tree, trail, next, hop)) }
+      for done, hop in tree.hops[trail.end] {
+        invariant identical(search.tree, tree)
+          and search.start == start
+          and search.longest_named == longest_named
+        invariant next < search.trails.size and identical(search.trails[next], trail)
+        invariant covers(tree, longest_named, search.trails, start, [])
+        invariant search.has_extended(next)
+        invariant is_breadth_first(search.trails, next)
+        invariant search.has_tried(next, tree.hops[trail.end][..done])
+
+        search.offer(extended(tree, trail, next, hop))
+      }
     }
 
     next += 1
@@ -101,6 +144,15 @@ pub fn Search.new(tree: Tree, start: Id, longest_named: Size) -> Search {
 }
 
 fn extended(tree: Tree, trail: Trail, position: Size, hop: Hop) -> Trail {
+  claim every start: Id {
+    if is_measured(tree, start, trail)
+        and hop.from == trail.end
+        and is_recorded(tree.clan, tree.line, hop) {
+      is_measured(tree, start, result)
+    }
+  }
+
+  proof one_more_hop(tree, trail.route, hop)
   Trail {
     last: (position, hop),
     end: hop.to,
@@ -108,6 +160,7 @@ fn extended(tree: Tree, trail: Trail, position: Size, hop: Hop) -> Trail {
     hop_count: trail.hop_count + 1,
     mother_count: trail.mother_count + if joins_mother_and_child(tree, hop) { 1 } else { 0 },
     generations: trail.generations + hop.link.rise,
+    route: proof_only(trail.route + [hop]),
   }
 }
 
@@ -121,7 +174,13 @@ fn joins_mother_and_child(tree: Tree, hop: Hop) -> Bool {
 
 // Keeps the trail, unless it's beaten by one that ends at the same person in the same phase.
 fn Search.offer(edit self, trail: Trail) {
-  proved require follows(@tree, @start, @trails, @trails.size, trail)
+  proved require follows(@trails, @trails.size, trail) and is_measured(@tree, @start, trail)
+  proved require every earlier in @trails { earlier.hop_count <= trail.hop_count }
+  claim identical(@trails, old @trails) or identical(@trails, old @trails + [trail])
+  claim covers(@tree, @longest_named, @trails, trail.end, trail.route)
+  claim every at in 0..(old @trails).size {
+    if @is_kept(at) { (old self).is_kept(at) }
+  }
 
   if trail.phase is :by_marriage and @is_detour(trail) { return }
 
@@ -145,6 +204,9 @@ fn Search.offer(edit self, trail: Trail) {
 // answer. Without this, a trail would come back to a father through each child, and then fan out
 // again.
 fn Search.is_detour(self, trail: Trail) -> Bool {
+  claim result
+    == any other in @trails { other.end == trail.end and other.hop_count < trail.hop_count }
+
   @closest[trail.end].any(
     positions => positions.first() is some(at) and @trails[at].hop_count < trail.hop_count
   )
@@ -152,7 +214,8 @@ fn Search.is_detour(self, trail: Trail) -> Bool {
 
 // Returns the closest routes by descent, and then the closest by marriage unless they're longer.
 pub fn Search.routes_to(self, end: Id) -> List<List<Hop>> {
-  claim every route in result { is_route(@tree, @start, end, route) }
+  proved require @is_finished()
+  claim are_closest_routes(@tree, @start, end, @longest_named, result)
 
   [rising, falling, by_marriage] = @closest[end]
   var found = rising + falling
@@ -163,16 +226,40 @@ pub fn Search.routes_to(self, end: Id) -> List<List<Hop>> {
   // Any that were longer have been dropped as detours.
   found.extend(by_marriage)
 
+  prove every at in found { @is_answer(end, at) }
+  prove every at in 0..@trails.size {
+    if @is_answer(end, at) { found.has(at) }
+  }
+
+  prove every at in found { is_closest(@tree, @start, end, @trails[at].route) } by {
+    answer_is_closest(self, end, at)
+  }
+
+  prove every route: List<Hop> {
+    if is_closest(@tree, @start, end, route) {
+      any at in found { represents(@longest_named, @trails[at].route, route) }
+    }
+  } by {
+    closest_is_answered(self, end, route)
+  }
+
+  prove every route: List<Hop> {
+    if is_route(@tree, @start, end, route) { found.size > 0 }
+  } by {
+    covers_every_route(self, end, route)
+    prove @is_kept(@stand_in(end, route))
+  }
+
   found.map(at => @route(at))
 }
 
 fn Search.route(self, position: Size) -> List<Hop> {
   require position < @trails.size
-  claim is_route(@tree, @start, @trails[position].end, result)
+  claim result == @trails[position].route
 
   var hops = List<Hop>(), at = position
   while @trails[at].last is some((earlier, hop)) {
-    invariant is_route(@tree, @trails[at].end, @trails[position].end, hops.reversed())
+    invariant @trails[at].route + hops.reversed() == @trails[position].route
 
     hops.push(hop)
     at = earlier
