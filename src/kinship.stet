@@ -1,6 +1,6 @@
 // Names relatives, by tracing each line of the clan and matching the path to the editors' table.
 import ./clan { Clan, Id, Line }
-import ./routes { is_route }
+import ./routes { height, is_closest, is_route }
 import ./search { Search }
 import ./steps { Step, describes, has_recorded_order }
 import ./terms { Terms, is_term_for }
@@ -12,7 +12,15 @@ pub data Relation { route: List<Hop>, steps: List<Step>, term: Text? }
 // A line's list is empty if the two aren't related in it.
 pub data Answer { birth: List<Relation>, adoptive: List<Relation> }
 
-pub type Kinship { birth: Tree, adoptive: Tree, terms: Terms }
+pub spec fn Answer.in_line(self, line: Line) -> [Relation] {
+  if line is :birth { @birth } else { @adoptive }
+}
+
+pub type Kinship {
+  pub readonly birth: Tree,
+  pub readonly adoptive: Tree,
+  pub readonly terms: Terms,
+}
   claim @birth.line is :birth and @adoptive.line is :adoptive
 
 pub fn Kinship.new(clan: Clan, take terms: Terms) -> Kinship {
@@ -22,49 +30,104 @@ pub fn Kinship.new(clan: Clan, take terms: Terms) -> Kinship {
 }
 
 // The clan as one speaker sees it. Making one searches the whole clan, and then answers are quick.
-pub type Viewpoint { birth: Search, adoptive: Search, terms: read Terms }
-  claim @birth.tree.line is :birth and @adoptive.tree.line is :adoptive
+pub type Viewpoint {
+  pub readonly kinship: read Kinship,
+  pub readonly birth: Search,
+  adoptive: Search,
+}
+  claim identical(@birth.tree, @kinship.birth) and identical(@adoptive.tree, @kinship.adoptive)
   claim @birth.start == @adoptive.start
-  claim @birth.is_finished() and @adoptive.is_finished()
+  claim is_ready(@birth, @kinship.terms) and is_ready(@adoptive, @kinship.terms)
+
+// Whether the search is over, and has dropped no tie that could have a term.
+spec fn is_ready(search: Search, terms: Terms) -> Bool {
+  search.is_finished()
+    and every entry in terms.entries { entry.hop_count() <= search.longest_named }
+}
 
 pub fn Kinship.viewpoint(self, speaker: Id) -> Viewpoint {
-  claim result.birth.start == speaker and result.terms == @terms
-  claim result.birth.tree.clan == @birth.clan and result.adoptive.tree.clan == @adoptive.clan
+  claim identical(result.kinship, self) and result.birth.start == speaker
 
   longest_named = @terms.longest_named()
   Viewpoint {
+    kinship: self,
     birth: Search(@birth, speaker, longest_named),
     adoptive: Search(@adoptive, speaker, longest_named),
-    terms: @terms,
   }
 }
 
-spec fn is_sound(search: Search, terms: Terms, relative: Id, relation: Relation) -> Bool {
-  is_route(search.tree, search.start, relative, relation.route)
-    and describes(search.tree.clan, relation.route, relation.steps)
+// Whether the route is one of the closest, the steps describe it, and the term is the table's.
+pub spec fn is_sound(
+  tree: Tree,
+  terms: Terms,
+  speaker: Id,
+  relative: Id,
+  relation: Relation,
+) -> Bool {
+  is_closest(tree, speaker, relative, relation.route)
+    and describes(tree.clan, relation.route, relation.steps)
     and is_term_for(terms, relation.steps, relation.term)
-    and every step in relation.steps { has_recorded_order(search.tree.clan, step) }
+    and every step in relation.steps { has_recorded_order(tree.clan, step) }
+}
+
+// Whether the route is there, or else it's longer than every row, and a tie at its distance is.
+pub spec fn is_given(terms: Terms, found: [Relation], route: [Hop]) -> Bool {
+  any relation in found {
+    relation.route.size == route.size
+      and height(relation.route) == height(route)
+      and (relation.route == route
+        or every entry in terms.entries { entry.hop_count() < route.size })
+  }
+}
+
+// Nothing is made up, no closest route is missed, and people who are related get an answer.
+pub spec fn are_relations(
+  tree: Tree,
+  terms: Terms,
+  speaker: Id,
+  relative: Id,
+  found: [Relation],
+) -> Bool {
+  (every relation in found { is_sound(tree, terms, speaker, relative, relation) })
+    and (every route: List<Hop> {
+      if is_closest(tree, speaker, relative, route) { is_given(terms, found, route) }
+    })
+    and every route: List<Hop> {
+      if is_route(tree, speaker, relative, route) { found.size > 0 }
+    }
+}
+
+pub spec fn Kinship.is_answer(self, speaker: Id, relative: Id, answer: Answer) -> Bool {
+  are_relations(@birth, @terms, speaker, relative, answer.birth)
+    and are_relations(@adoptive, @terms, speaker, relative, answer.adoptive)
 }
 
 pub fn Viewpoint.answer(self, relative: Id) -> Answer {
-  claim every relation in result.birth { is_sound(@birth, @terms, relative, relation) }
-  claim every relation in result.adoptive { is_sound(@adoptive, @terms, relative, relation) }
+  claim @kinship.is_answer(@birth.start, relative, result)
 
   Answer {
-    birth: relations(@birth, @terms, relative),
-    adoptive: relations(@adoptive, @terms, relative),
+    birth: relations(@birth, @kinship.terms, relative),
+    adoptive: relations(@adoptive, @kinship.terms, relative),
   }
 }
 
 fn relations(search: Search, terms: Terms, relative: Id) -> List<Relation> {
-  proved require search.is_finished()
-  claim every relation in result { is_sound(search, terms, relative, relation) }
+  proved require is_ready(search, terms)
+  claim are_relations(search.tree, terms, search.start, relative, result)
 
   var found = List<Relation>()
-  for route in search.routes_to(relative) {
+  closest = search.routes_to(relative)
+  for at, route in closest {
+    invariant found.size == at and every done in 0..at { found[done].route == closest[done] }
+    invariant every relation in found {
+      is_sound(search.tree, terms, search.start, relative, relation)
+    }
+
     path = steps.along(search.tree.clan, route)
     found.push(Relation { term: terms.term_for(path), steps: path, route })
   }
+
+  prove are_relations(search.tree, terms, search.start, relative, found)
 
   // The search finds ties in the order of the records, which mustn't decide the order of the terms.
   found.sort_by(relation => relation.position())
