@@ -21,7 +21,7 @@ pub spec fn is_transcript(all: [Record], people: [Person]) -> Bool {
     }
 }
 
-spec fn has_unique_numbers(all: [Record]) -> Bool {
+pub spec fn has_unique_numbers(all: [Record]) -> Bool {
   every id in 0..all.size {
     every other in 0..id { all[other].number != all[id].number }
   }
@@ -42,7 +42,7 @@ spec fn is_person_of(all: [Record], record: Record, person: Person) -> Bool {
 }
 
 // Whether the cell has that person's record number, or else is blank and there's no such person.
-spec fn refers_to(all: [Record], cell: RecordNumber?, person: Id?) -> Bool {
+pub spec fn refers_to(all: [Record], cell: RecordNumber?, person: Id?) -> Bool {
   id = person else return cell is none
   id < all.size and cell == all[id].number
 }

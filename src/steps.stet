@@ -97,7 +97,7 @@ spec fn crosses_adoption(clan: Clan, hop: Hop) -> Bool {
 }
 
 // Of the people before the route's end, the latest who is `depth` generations below that end.
-spec fn latest_below(route: [Hop], depth: Int) -> Id? {
+pub spec fn latest_below(route: [Hop], depth: Int) -> Id? {
   claim if depth > route.size { result is none }
 
   hop = route.last() else return none
