@@ -23,8 +23,12 @@ pub type Kinship {
 }
   claim @birth.line is :birth and @adoptive.line is :adoptive
 
+pub spec fn Kinship.is_of(self, clan: Clan, terms: Terms) -> Bool {
+  @birth.clan == clan and @adoptive.clan == clan and @terms == terms
+}
+
 pub fn Kinship.new(clan: Clan, take terms: Terms) -> Kinship {
-  claim result.birth.clan == clan and result.adoptive.clan == clan and result.terms == old terms
+  claim result.is_of(clan, old terms)
 
   Kinship { birth: Tree(clan, :birth), adoptive: Tree(clan, :adoptive), terms }
 }

@@ -8,7 +8,7 @@ import io
 import system
 import ./book { Book }
 import ./clan { Id }
-import ./comparison { Verdict, WrongLabelCount }
+import ./comparison { Comparison, Verdict, WrongLabelCount, was_compared_with_all }
 import ./kinship { Kinship }
 import ./report
 import ./sheet { Mistake }
@@ -51,6 +51,13 @@ fn find_person(book: Book, who: Str) -> Id {
 }
 
 fn print_term(book: Book, take terms: Terms, speaker: Id, relative: Id) {
+  claim if succeeds { report.lookup(book, speaker, relative, _) returned _ }
+  claim before report.lookup(_, _, _, answer) {
+    any Kinship.new returned kinship {
+      kinship.is_of(book.clan, old terms) and kinship.is_answer(speaker, relative, answer)
+    }
+  }
+
   if speaker == relative {
     fail Refusal { message: "both people are {book.label(speaker)}" }
   }
@@ -60,7 +67,34 @@ fn print_term(book: Book, take terms: Terms, speaker: Id, relative: Id) {
   io.with_stdout(add => add(report.lookup(book, speaker, relative, answer)))
 }
 
+// This is a function so that the claims can name it.
+fn print_pair(book: Book, pair: Comparison, add: fn([u8]) fails io.Error) {
+  add(report.pair(book, pair))
+}
+
 fn print_comparison(book: Book, take terms: Terms, options: CompareOptions) {
+  // Each speaker is compared with everyone else, in this book and by this table.
+  claim if succeeds and options.from is none {
+    every speaker in 0..book.records.size { was_compared_with_all(speaker, book.records.size) }
+  }
+
+  claim if succeeds and options.from is some(who) {
+    any find_person(_, asked) returned speaker {
+      asked == who and was_compared_with_all(speaker, book.records.size)
+    }
+  }
+
+  claim before comparison.compare(viewpoint, _, _, _) {
+    viewpoint.kinship.is_of(book.clan, old terms)
+  }
+
+  // Every correction is printed, along with the answer that it was judged by.
+  claim if succeeds {
+    after comparison.compare returned pair {
+      if options.all or pair.verdict is :corrected { print_pair(book, pair) returned _ }
+    }
+  }
+
   speakers: List<Id> = if options.from is some(who) {
     [find_person(book, who)]
   } else {
@@ -72,7 +106,7 @@ fn print_comparison(book: Book, take terms: Terms, options: CompareOptions) {
   io.with_stdout(add => {
     comparison.for_each(book, kinship, speakers, pair => {
       counts.increment(pair.verdict)
-      if options.all or pair.verdict is :corrected { add(report.pair(book, pair)) }
+      if options.all or pair.verdict is :corrected { print_pair(book, pair, add) }
     })
 
     add(report.totals(counts))
