@@ -2,7 +2,7 @@
 import random
 import ./book { Book }
 import ./invented { Invented, Shape, file_of, invent }
-import ./model { Traced }
+import ./model { PlainStep, Traced }
 import ./samples { clan_text, terms_text }
 
 fn calls(speaker: Str, relative: Str, line: Line = :birth) -> Text {
@@ -196,7 +196,13 @@ fn traced(relation: Relation) -> Traced {
   links = relation.route.map(hop => hop.link.name).join(" ")
   Traced {
     people: relation.route.map(hop => Int(hop.to)),
-    words: words(relation),
+    steps: relation.steps.map(step => PlainStep {
+      kin: step.kin.name,
+      is_adoptive: step.is_adoptive,
+      person: step.person,
+      peer: step.peer.map(id => Int(id)),
+      order: step.seniority.map(order => Text(order.name)),
+    }),
     generations: tree.generations(relation.route),
     is_descent: not links.contains("spouse") and not links.contains("child parent"),
   }

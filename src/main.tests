@@ -1,6 +1,9 @@
 // These tests run the real main on a simulated machine.
 import glue
+import random
 import server/scenarios { CommandResult, run_command, write_file }
+import ./invented { Invented, Shape, file_of, invent }
+import ./model { PlainStep, Traced }
 import ./old_terms { OldTerms }
 import ./samples { clan_file, clan_text, terms_text }
 
@@ -136,4 +139,148 @@ test "compare stops, with no totals, if the older function fails" with scenarios
     expect run_command("compare clan terms")
       == CommandResult { exit_code: 1, stderr: "kinship: the older function failed: KeyError\n" }
   })
+}
+
+// The rest of this file works out what the commands should print, from the plain model.
+
+const kin_words = ["father", "mother", "son", "daughter", "brother", "sister", "husband", "wife"]
+
+// A path of one or two steps is its own term. The last row is too long to fit, and keeps every tie.
+fn plain_table() -> Text {
+  pairs = kin_words
+    .flat_map(first => kin_words.map(second => "{first} > {second}"))
+    .filter(path => path != "father > son" and path != "father > daughter")
+  paths = kin_words.map(kin => Text(kin)) + pairs + ["{"son > ".repeat(7)}son"]
+  "path,term\n" + paths.map(path => "{path},{path}\n").join("")
+}
+
+fn plain_term(path: Traced) -> Text? {
+  if path.steps.size <= 2 { path.steps.map(step => step.kin[..]).join(" > ") } else { none }
+}
+
+// A person's name is their position, and their record number is 100 more.
+fn plain_label(person: Int) -> Text { "{person} #{person + 100}" }
+
+fn plain_kin(step: PlainStep) -> Text {
+  if step.is_adoptive { "adoptive {step.kin}" } else { step.kin }
+}
+
+fn plain_step(step: PlainStep) -> Text {
+  person = "{plain_kin(step)} {plain_label(step.person)}"
+  peer = plain_label(step.peer else return person)
+  order = step.order else return "{person} (order with {peer} unknown)"
+  "{person} ({if order == "elder" { "older" } else { "younger" }} than {peer})"
+}
+
+fn plain_section(title: Str, paths: [Traced]) -> List<Text> {
+  if paths.is_empty() { return ["  {title}: no recorded relation"] }
+  paths.map(path => {
+    row = path.steps.map(step => (step.order.map(order => "{order} ") else "") + plain_kin(step))
+    term = plain_term(path) else "no term for \"{row.join(" > ")}\""
+    distance = match path.generations {
+      0 => "same generation"
+      1 => "1 generation above"
+      -1 => "1 generation below"
+      count if count > 0 => "{count} generations above"
+      count => "{-count} generations below"
+    }
+
+    "  {title}: {term}, {distance}\n    {path.steps.map(plain_step).join(" > ")}"
+  })
+}
+
+// What's printed about one pair. The model doesn't order tied paths, so they're sorted.
+data Block { heading: List<Text>, paths: List<Text> }
+
+fn plain_block(take heading: List<Text>, birth: [Traced], adoptive: [Traced]) -> Block {
+  paths = if birth == adoptive {
+    plain_section("both lines", birth)
+  } else {
+    plain_section("birth line", birth) + plain_section("adoptive line", adoptive)
+  }
+
+  Block { heading, paths: paths.sorted() }
+}
+
+fn read_block(text: Str, heading_size: Size) -> Block {
+  lines = text.lines()
+  var paths = List<Text>()
+  for line in lines[heading_size..] {
+    if line.starts_with("    ") { paths[paths.size - 1] += "\n{line}" } else { paths.push(line) }
+  }
+
+  Block { heading: lines[..heading_size].map(line => Text(line)), paths: paths.sorted() }
+}
+
+const clan_size = 7
+
+test "compare prints just the labels that the table contradicts, each with all of its paths" (
+  shape: Shape,
+  seed: u64,
+  lists_all: Bool,
+) with scenarios {
+  people = invent(shape, seed, clan_size)
+  var rng = random.new(seed), expected = List<Block>(), verdicts = List<Str>()
+  for speaker in 0..clan_size {
+    birth = model.paths_from(people, :birth, speaker)
+    adoptive = model.paths_from(people, :adoptive, speaker)
+    var labels = List<Text>()
+    for relative in 0..clan_size {
+      terms = (birth[relative] + adoptive[relative]).filter_map(plain_term)
+      label = rng.choice(terms + ["stranger"]) else panic("there's always one")
+      labels.push(label)
+      if relative == speaker { continue }
+
+      verdict = if terms.any(term => term != label) {
+        "corrected"
+      } else if terms.is_empty() {
+        "not in the table"
+      } else {
+        "confirmed"
+      }
+
+      verdicts.push(verdict)
+      if lists_all or verdict == "corrected" {
+        heading: List<Text> = [
+          "{plain_label(speaker)} → {plain_label(relative)}",
+          "  old label: {label} ({verdict})",
+        ]
+        expected.push(plain_block(heading, birth[relative], adoptive[relative]))
+      }
+    }
+
+    OldTerms.labels.answer_next(labels)
+  }
+
+  counts = ["confirmed", "corrected", "not in the table"].map(
+    word => "{verdicts.count(each => each == word)} {word}"
+  )
+  with_invented(people, () => {
+    run = run_command(if lists_all { "compare clan terms --all" } else { "compare clan terms" })
+    expect run.exit_code == 0 and run.stderr == ""
+    var blocks = run.stdout.split_text("\n\n").list()
+    expect blocks.pop() == "42 compared: {counts.join(", ")}\n"
+    expect blocks.map(block => read_block(block, 2)) == expected
+  })
+}
+
+test "term prints all of the paths between two people" (shape: Shape, seed: u64) with scenarios {
+  people = invent(shape, seed, clan_size)
+  speaker = random.new(seed).below(clan_size)
+  birth = model.paths_from(people, :birth, speaker)
+  adoptive = model.paths_from(people, :adoptive, speaker)
+  with_invented(people, () => {
+    for relative in 0..clan_size {
+      if relative == speaker { continue }
+      run = run_command("term clan terms {speaker + 100} {relative}")
+      expect run.exit_code == 0 and run.stderr == ""
+      heading: List<Text> = ["{plain_label(speaker)} → {plain_label(relative)}"]
+      expect read_block(run.stdout, 1) == plain_block(heading, birth[relative], adoptive[relative])
+    }
+  })
+}
+
+fn with_invented(people: [Invented], scene: fn()) {
+  clan = file_of(people, List.filled_by(people.size, at => at + 100))
+  scenarios.run(main, autostart: false, files: [("clan", clan), ("terms", plain_table())], scene)
 }

@@ -75,23 +75,27 @@ fn crosses_adoption(clan: [Invented], walk: Walk, at: Int) -> Bool {
     or (walk.moves[at - 1] == 'd' and not parents(clan[to], :birth).has(from))
 }
 
-fn order_word(clan: [Invented], walk: Walk, at: Int) -> Str {
+fn peer_of(walk: Walk, at: Int) -> Int? {
   for earlier in reverse 0..at {
-    if level(walk, earlier) != level(walk, at) { continue }
-    (person, peer) = (clan[walk.people[at]], clan[walk.people[earlier]])
-    if is_known_older(person, peer) { return "elder " }
-    return if is_known_older(peer, person) { "younger " } else { "" }
+    if level(walk, earlier) == level(walk, at) { return walk.people[earlier] }
   }
 
-  ""
+  none
+}
+
+fn order_word(person: Invented, peer: Invented) -> Text? {
+  if is_known_older(person, peer) { return "elder" }
+  if is_known_older(peer, person) { "younger" } else { none }
 }
 
 fn is_shared_father(clan: [Invented], walk: Walk, at: Int) -> Bool {
   at > 0 and walk.moves[at - 1..].starts_with("ud") and clan[walk.people[at]].is_male
 }
 
-fn describe(clan: [Invented], walk: Walk) -> Text {
-  var words = List<Text>()
+pub data PlainStep { kin: Text, is_adoptive: Bool, person: Int, peer: Int?, order: Text? }
+
+fn describe(clan: [Invented], walk: Walk) -> List<PlainStep> {
+  var steps = List<PlainStep>()
   for at in 1..walk.people.size {
     if is_shared_father(clan, walk, at) { continue }
     move = walk.moves[at - 1]
@@ -103,19 +107,23 @@ fn describe(clan: [Invented], walk: Walk) -> Text {
       else => ("husband", "wife")
     }
 
-    var word = if move == 'd' { Text(order_word(clan, walk, at)) } else { "" }
-    if crosses_adoption(clan, walk, at) or (is_sibling and crosses_adoption(clan, walk, at - 1)) {
-      word += "adoptive "
-    }
-
-    words.push(word + if clan[walk.people[at]].is_male { man } else { woman })
+    person = walk.people[at]
+    peer = if move == 'd' { peer_of(walk, at) } else { none }
+    steps.push(PlainStep {
+      kin: if clan[person].is_male { man } else { woman },
+      is_adoptive: crosses_adoption(clan, walk, at)
+        or (is_sibling and crosses_adoption(clan, walk, at - 1)),
+      person,
+      peer,
+      order: if peer is some(other) { order_word(clan[person], clan[other]) } else { none },
+    })
   }
 
-  words.join(" > ")
+  steps
 }
 
 // `people` has everyone along the path, after the speaker.
-pub data Traced { people: List<Int>, words: Text, generations: Int, is_descent: Bool }
+pub data Traced { people: List<Int>, steps: List<PlainStep>, generations: Int, is_descent: Bool }
 
 // For each relative, returns the closest paths from the speaker.
 pub fn paths_from(clan: [Invented], line: Line, speaker: Int) -> List<List<Traced>> {
@@ -128,7 +136,7 @@ pub fn paths_from(clan: [Invented], line: Line, speaker: Int) -> List<List<Trace
       .filter(walk => descent.all(other => walk.moves.size <= other.moves.size))
     (descent + marriage).map(walk => Traced {
       people: copy walk.people[1..],
-      words: describe(clan, walk),
+      steps: describe(clan, walk),
       generations: level(walk, walk.moves.size),
       is_descent: is_descent(walk),
     })
