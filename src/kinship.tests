@@ -53,13 +53,13 @@ test "a cousin marriage gives both terms, the closer first" {
   expect calls("陈世康", "陈文淑") == "岳母 姑母"
 }
 
-test "the table never gives a term that implies an order to a path whose order is unknown" {
+test "a term implies an order just if its row asks for that order, of the relative that it's about" {
   for entry in Terms.parse(terms_text).entries {
-    if entry.path.any(pattern => pattern.seniority is not none) { continue }
-    unordered = entry.term.replace("兄弟", "").replace("姐妹", "").replace("伯叔", "")
-    expect not ["兄", "弟", "姐", "妹", "伯", "叔", "婶", "嫂"].any(
-      word => unordered.contains(word)
-    )
+    term = entry.term.replace("兄弟", "").replace("姐妹", "").replace("伯叔", "")
+    last_by_blood = entry.path.last_where(pattern => pattern.kin is not :husband | :wife)
+    order = last_by_blood?.seniority
+    expect ["兄", "姐", "伯", "嫂", "大"].any(word => term.contains(word)) == (order == :elder)
+    expect ["弟", "妹", "叔", "婶", "小"].any(word => term.contains(word)) == (order == :younger)
   }
 }
 
@@ -133,6 +133,19 @@ fn words(relation: Relation) -> Text { relation.steps.map(step => step.words()).
 test "renumbering changes no term when ties are dropped" (seed: u64, limit: HopLimit) {
   people = invent(:intermarried, seed, 14)
   expect_same_when_renumbered(people, terms_up_to(limit, people), seed)
+}
+
+test "a row that's written as a path is shown is accepted, and names that path" (
+  shape: Shape,
+  seed: u64,
+  limit: HopLimit,
+) {
+  people = invent(shape, seed, 14)
+  for _, answer in all_answers(people, in_order(people), terms_up_to(limit, people)) {
+    for relation in answer.birth + answer.adoptive {
+      expect relation.term == if relation.route.size <= limit { words(relation) } else { none }
+    }
+  }
 }
 
 // The tests of dropped ties would show nothing if the generated clans had none.
