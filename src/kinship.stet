@@ -108,6 +108,11 @@ pub spec fn Kinship.is_answer(self, speaker: Id, relative: Id, answer: Answer) -
 
 pub fn Viewpoint.answer(self, relative: Id) -> Answer {
   claim @kinship.is_answer(@birth.start, relative, result)
+  claim every relation in result.birth {
+    every step in relation.steps { not step.is_adoptive }
+  } by {
+    steps.birth_line_has_no_adoptive_step(@kinship.birth.clan, relation.route, relation.steps)
+  }
 
   Answer {
     birth: relations(@birth, @kinship.terms, relative),

@@ -1,7 +1,7 @@
 // Turns a route into the steps that a kinship term depends on, such as "father > elder brother".
 import ./birth { Seniority, Sex, seniority }
 import ./clan { Clan, Id }
-import ./tree { Hop, Link }
+import ./tree { Hop, Link, is_recorded }
 
 // A brother or a sister is another child of the same father, and so is two hops away.
 pub table Kin | rise: Int | hop_count: Size {
@@ -148,6 +148,19 @@ pub fn along(clan: Clan, route: [Hop]) -> List<Step> {
   }
 
   steps
+}
+
+pub proof fn birth_line_has_no_adoptive_step(clan: Clan, route: [Hop], steps: [Step]) {
+  require describes(clan, route, steps) and every hop in route { is_recorded(clan, :birth, hop) }
+  claim every step in steps { not step.is_adoptive }
+
+  if steps.last() is some(step) {
+    birth_line_has_no_adoptive_step(
+      clan,
+      route[..route.size - step.kin.hop_count],
+      steps[..steps.size - 1],
+    )
+  }
 }
 
 // Such as "elder adoptive brother", which is also how the table of terms writes it.
