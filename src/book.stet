@@ -89,9 +89,6 @@ fn Index.new(all: [Record]) -> Index {
 
   var ids = Map<RecordNumber, Id>()
   for id, record in all {
-    invariant every number, at in ids { at < id and all[at].number == number }
-    invariant every at in 0..id { ids.get(all[at].number) == at }
-
     if ids.get(record.number) is some(first) {
       fail mistake(record, "number {record.number} is also used on line {all[first].line}")
     }
@@ -146,13 +143,9 @@ fn link(all: [Record]) -> Clan {
   for id, record in all {
     invariant people.size == all.size
     invariant every at in 0..all.size { is_person_of(all, all[at], people[at]) }
-    invariant are_marriages_mutual(people)
     invariant has_only_recorded_marriages(all, people)
-    invariant every done in 0..id { has_marriages(all, people[done], all[done].spouses) }
 
     for next, number in record.spouses {
-      invariant people.size == all.size
-      invariant every at in 0..all.size { is_person_of(all, all[at], people[at]) }
       invariant are_marriages_mutual(people)
       invariant has_only_recorded_marriages(all, people)
       invariant every done in 0..id { has_marriages(all, people[done], all[done].spouses) }

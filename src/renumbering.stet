@@ -37,6 +37,8 @@ pub proof fn renumbering_changes_no_term(
 
   saying_the_same_is_mutual(before.book.records, after.book.records, line, shuffle)
   same_records_make_same_clan(before.book, after.book, line, shuffle)
+
+  // The same goes the other way, so the second clan has no closer route that the first lacks.
   same_records_make_same_clan(after.book, before.book, line, shuffle.undone())
   a = if line is :birth { before.kinship.birth } else { before.kinship.adoptive }
   b = if line is :birth { after.kinship.birth } else { after.kinship.adoptive }

@@ -86,9 +86,6 @@ proof fn way_back_has_same_measure(tree: Tree, route: [Hop]) {
 
 proof fn way_back_is_of_same_kind(route: [Hop]) {
   claim is_descent(way_back(route)) == is_descent(route)
-
-  back = way_back(route)
-  prove every at in 0..route.size { route[at] == turned(back[route.size - 1 - at]) }
 }
 
 // A closer way back would be a closer way there, when walked backwards.
@@ -102,9 +99,10 @@ proof fn way_back_is_closest(tree: Tree, start: Id, end: Id, route: [Hop]) {
   prove every other: List<Hop> {
     if is_route(tree, end, start, other) { not gives_way(tree, way_back(route), other) }
   } by {
+    // Walked backwards, the rival is a route there,
     way_back_is_route(tree, end, start, other)
+
+    // and it's just as close, and of the same kind.
     way_back_has_same_measure(tree, other)
-    way_back_is_of_same_kind(other)
-    prove not gives_way(tree, route, way_back(other))
   }
 }

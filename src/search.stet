@@ -113,22 +113,19 @@ pub fn Search.new(tree: Tree, start: Id, longest_named: Size) -> Search {
   // This is breadth first, so a trail has met all of its rivals before it's extended.
   var next = 0
   while next < search.trails.size {
-    invariant identical(search.tree, tree)
-      and search.start == start
-      and search.longest_named == longest_named
     invariant 0 <= next <= search.trails.size
     invariant covers(tree, longest_named, search.trails, start, [])
     invariant search.has_extended(next)
+
+    // So no trail by marriage is kept before a shorter one to the same person has been offered.
     invariant is_breadth_first(search.trails, next)
 
     trail = search.trails[next]
     if search.closest[trail.end][Int(trail.phase)].has(next) {
       for done, hop in tree.hops[trail.end] {
-        invariant identical(search.tree, tree)
-          and search.start == start
-          and search.longest_named == longest_named
         invariant next < search.trails.size and identical(search.trails[next], trail)
-        invariant covers(tree, longest_named, search.trails, start, [])
+
+        // An offer may drop a trail, but never brings back one that wasn't extended.
         invariant search.has_extended(next)
         invariant is_breadth_first(search.trails, next)
         invariant search.has_tried(next, tree.hops[trail.end][..done])
@@ -152,7 +149,6 @@ fn extended(tree: Tree, trail: Trail, position: Size, hop: Hop) -> Trail {
     }
   }
 
-  proof one_more_hop(tree, trail.route, hop)
   Trail {
     last: (position, hop),
     end: hop.to,
@@ -247,7 +243,6 @@ pub fn Search.routes_to(self, end: Id) -> List<List<Hop>> {
     if is_route(@tree, @start, end, route) { found.size > 0 }
   } by {
     covers_every_route(self, end, route)
-    prove @is_kept(@stand_in(end, route))
   }
 
   found.map(at => @route(at))

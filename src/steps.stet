@@ -117,8 +117,6 @@ pub fn along(clan: Clan, route: [Hop]) -> List<Step> {
   var steps = List<Step>()
   for at, hop in route {
     invariant describes(clan, route[..at], steps)
-    invariant every step in steps { has_recorded_order(clan, step) }
-    invariant left_below.size <= at
     invariant every depth in 1..route.size + 2 {
       latest_below(route[..at], depth) == left_below.get(left_below.size - depth)
     }

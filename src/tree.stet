@@ -91,8 +91,6 @@ pub fn Tree.new(clan: Clan, line: Line) -> Tree {
     }
 
     for done, spouse in person.spouses {
-      invariant lists_only_recorded(clan, line, hops)
-      invariant lists_records_before(clan, line, hops, id)
       invariant lists_parents(hops, id, parents)
       invariant every earlier in person.spouses[..done] {
         is_listed(hops, Hop { from: id, link: :spouse, to: earlier })

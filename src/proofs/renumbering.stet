@@ -84,8 +84,6 @@ proof fn moved_route_is_closest(
 
   moved_route_is_route(a, b, shuffle, start, end, route)
   moved_route_has_same_measure(a, b, shuffle, route)
-  prove shuffle.undone().moved(shuffle.moved(start)) == start
-  prove shuffle.undone().moved(shuffle.moved(end)) == end
   prove every other: List<Hop> {
     if is_route(b, shuffle.moved(start), shuffle.moved(end), other) {
       not gives_way(b, shuffle.route(route), other)
@@ -154,9 +152,6 @@ proof fn long_route_has_no_term(tree: Tree, terms: Terms, start: Id, end: Id, re
   }
 
   steps_have_every_hop(tree.clan, relation.route, relation.steps)
-  prove every entry in terms.entries {
-    if fits(entry, relation.steps) { entry.hop_count() == relation.route.size }
-  }
 }
 
 proof fn same_tree_has_same_terms(
@@ -183,7 +178,6 @@ proof fn same_tree_has_same_terms(
     moved_route_is_closest(a, b, shuffle, start, end, relation.route)
     moved_route_has_same_measure(a, b, shuffle, relation.route)
     long_route_has_no_term(a, terms, start, end, relation)
-    prove is_given(terms, after, moved)
     prove every other in after {
       if other.route == moved { other.term == relation.term }
     } by {

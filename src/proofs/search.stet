@@ -83,13 +83,9 @@ proof fn covers_every_route(search: Search, end: Id, route: [Hop]) {
     at = search.stand_in(hop.from, before)
     kept = search.trails[at].route
     prove search.tree.hops[hop.from].has(hop)
-    prove covers(search.tree, search.longest_named, search.trails, end, kept + [hop])
-    next = search.trails[search.stand_in(end, kept + [hop])]
     one_more_hop(search.tree, before, hop)
     one_more_hop(search.tree, kept, hop)
-    prove route == before + [hop]
     prove stands_in(search.tree, search.longest_named, kept + [hop], route)
-    prove stands_in(search.tree, search.longest_named, next.route, route)
   }
 }
 
@@ -124,7 +120,6 @@ proof fn answer_is_closest(search: Search, end: Id, at: Int) {
     }
   } by {
     covers_every_route(search, end, other)
-    prove search.is_kept(search.stand_in(end, other))
   }
 }
 
