@@ -68,25 +68,47 @@ between mother and child, so the father's side comes first. Paths that tie are a
 they're short enough to have terms.
 
 ## What's proved, and what's tested
-Proved, for every clan and table once they've been read:
+The proofs begin with the rows of the two files, once their cells have been read, and end where an
+answer is handed over to be worded. They hold for every clan and table, but only in a run that
+finishes: nothing proves that the program won't crash or run out of time or memory.
+
+Proved:
+- **The clan is what the records say.** It has each sex, date, rank, parent and marriage in them,
+  and no others. A marriage counts on both sides, and a rank is counted under the birth father.
+- **Each path is real, keeps to its line, and is one of the closest,** as "Which path" has it. In
+  the birth line no step is adoptive, and in the adoptive line an adopted person's only parents are
+  the adoptive ones.
+- **No closest path is missed,** unless it's longer than every row of the table. Then one of the
+  same length and generation is given. Two people who are linked in a line always get a path in it.
+- **The steps describe the path.** Each names the right kin and person, says adoptive just if it
+  crosses an adoption, and is compared with the latest person of its generation.
 - **Birth order isn't guessed.** A step says elder or younger only if the two dates settle it
   however their missing parts are filled in, or the two are ranked sons, or ranked daughters, of
   one father. A row that says elder or younger is used only if the step says the same.
-- **Each route is real and keeps to its line.** It leads from the speaker to the relative by
-  recorded links. In the birth line none is an adoption, and in the adoptive line an adopted
-  person's only parents are the adoptive ones.
 - **A term is that of the table's first row that fits the steps,** and there's none only if no
   row fits.
-- **A path walked backwards goes down as many generations as it went up.**
-- **A label is judged corrected exactly when** a term that was found differs from it.
+- **Renumbering or reordering the records neither adds nor removes a term** between two people, and
+  changes no distance in generations. In the birth line, nor does adding or removing an adoption.
+- **The reverse lookup finds the way back.** For each path, it has one in the same line that goes
+  down as many generations as that went up. It's the same path backwards, unless it's longer than
+  every row.
+- **`compare` misses no correction.** If it succeeds, it has compared each speaker with everyone
+  else, by the label that Python returned for that pair. A label is corrected exactly when a term
+  that was found differs from it, and each such pair is handed over to be printed with its paths.
 
 Only tested, on generated clans:
-- Renumbering and reordering the records changes no term. The tracing is never given the numbers.
-- The reverse lookup does find the way back, at the opposite distance.
-- The paths found are the closest, and their steps name the right kin and compare the right two
-  people. This is checked against a plain search of every walk.
-- An adoption changes nothing in the birth line.
+- All that the two commands print, including the totals, against a plain search of every walk.
+- No path is given twice, and renumbering doesn't change the order of the terms.
+- An adoption doesn't change which of the long ties is shown in the birth line.
+- A clan is refused for its ranks just if they repeat or contradict its dates, and the sound clans
+  are accepted. The proofs say nothing about which files are refused.
+- A path, written as a row of the table, is accepted and names that path.
 
-Reading the files, the Python function, going through the pairs and printing are tested by example.
-That Python returned a label for each person is checked at run time. Nothing checks that the
-table's terms are good Chinese usage.
+Tested by example: reading the cells, the other refusals, finding a person by name or number, the
+order of the paths, the Python function and what it's told of each record, and time on large clans.
+That Python returned a label for each person is checked at run time. A test checks that the terms in
+book/terms.csv imply an order just where their rows ask for it, but nothing checks that they're good
+Chinese usage.
+
+src/routes.stet defines the closest paths for the proofs, and src/renumbering.stet and
+src/reversal.stet state those two rules. `stet prove --list-claims` lists every claim.
