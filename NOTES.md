@@ -23,7 +23,8 @@
    adoptive line an adopted child's only parents are the adoptive ones.
 5. Every term is one from the editors' table, for a path that's really in the records.
 6. The comparison misses no label that the table contradicts, and shows the path behind each one.
-7. Two people who are linked in a line get a path in it, and no closest path that has a term is missed.
+7. Two people who are linked in a line get a path in it, and no closest path that has a term is
+   missed.
 
 ## Other rules
 - Birth order comes from the two people's own records. It isn't inferred through a third person,
