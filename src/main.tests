@@ -83,6 +83,19 @@ test "a mistake is reported with its file and line" with scenarios {
   })
 }
 
+test "a date with no dashes, or a zero for an unknown year, decides no order" with scenarios {
+  born = each("19020315", "190203", "0", "0000-03-15")
+  with_book(() => {
+    write_file("sons", clan_file([
+      "1,父,M,1,,,,,,,",
+      "2,甲,M,2,1905,,1,,,,",
+      "3,乙,M,2,{born},,1,,,,",
+    ]))
+    expect run_command("term sons terms 2 3")
+      == refused("sons:4: born must be like 1902, 1902-03 or 1902-03-15")
+  })
+}
+
 // The younger son has the earlier record.
 const two_sons: List<Str> = [
   "1,父,M,1,,,,,,,", "2,次,M,2,,2,1,,,,", "3,长,M,2,,1,1,,,,", "4,客,M,1,,,,,,,",
