@@ -5,13 +5,16 @@ pub table Sex | letter: Str {
   female      | "F"
 }
 
+// Calendars and reigns count from 1. More digits are a whole date, such as 19020315.
+pub type Year = Int where 1 <= it <= 9999
+
 pub type Month = Int where 1 <= it <= 12
 
 // Any month may have any of these days, since a book may keep the lunar calendar.
 pub type Day = Int where 1 <= it <= 31
 
 // A date, as far as it's known.
-pub type BirthDate = in_year(Int) | in_month(Int, Month) | on_day(Int, Month, Day)
+pub type BirthDate = in_year(Year) | in_month(Year, Month) | on_day(Year, Month, Day)
 
 // 1 is a father's first son, or his first daughter. Sons and daughters are counted apart.
 pub type Rank = Int where it >= 1
