@@ -42,7 +42,7 @@ Both are CSV in UTF-8. All of the columns below have to be there, and any others
 |-|-|
 | number, name, sex | A unique record number, a name, and M or F |
 | generation | The book's generation number, which only the older function reads |
-| born | 1902, 1902-03 or 1902-03-15, in any one calendar, or blank |
+| born | 1902, 1902-03 or 1902-03-15, in any one calendar, or blank. A year is from 1 to 9999 |
 | rank | 1 for the birth father's first son or first daughter, and so on, or blank |
 | father, mother | The birth parents' numbers, or blank |
 | adoptive_father, adoptive_mother | If either is given, these replace both parents in the adoptive line |

@@ -30,9 +30,9 @@ pub fn BirthDate.parse(text: Str) -> BirthDate? {
   for part in text.split('-') { parts.push(try Int.of(try part.parse_digits(10))) }
 
   match parts {
-    [year] => :in_year(year)
-    [year, month] => :in_month(year, try Month.of(month))
-    [year, month, day] => :on_day(year, try Month.of(month), try Day.of(day))
+    [year] => :in_year(try Year.of(year))
+    [year, month] => :in_month(try Year.of(year), try Month.of(month))
+    [year, month, day] => :on_day(try Year.of(year), try Month.of(month), try Day.of(day))
     else => none
   }
 }

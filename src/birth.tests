@@ -2,6 +2,11 @@ expect BirthDate.parse("1902") == :in_year(1902)
 expect BirthDate.parse("1902-03") == :in_month(1902, 3)
 expect BirthDate.parse("1902-02-30") == :on_day(1902, 2, 30)
 
+test "a year has one to four digits, so that it can be a reign's" {
+  expect BirthDate.parse("1") == :in_year(1) and BirthDate.parse("9999") == :in_year(9999)
+  expect BirthDate.parse(each("0", "10000") + each("", "-03", "-03-15")) is none
+}
+
 test "what isn't a date is refused" {
   text = each("", "c1902", "-1902", "1902-", "1902-13", "1902-00", "1902-1-32", "1902-1-1-1")
   expect BirthDate.parse(text) is none
