@@ -73,6 +73,18 @@ test "a person has to be one other record" with scenarios {
   })
 }
 
+test "a full-width space after a name doesn't hide a namesake" with scenarios {
+  with_book(() => {
+    write_file("wives", clan_file([
+      "1,甲,M,1,,,,,,,2",
+      "2,李氏\u{3000},F,1,,,,,,,",
+      "3,李氏,F,1,,,,,,,",
+    ]))
+    expect run_command("term wives terms 1 李氏")
+      == refused("several people have that name, so give a number: 李氏 #2, 李氏 #3")
+  })
+}
+
 test "a mistake is reported with its file and line" with scenarios {
   with_book(() => {
     write_file("bad", clan_file(["1,甲,M,1,,,2,,,,"]))
@@ -135,6 +147,15 @@ test "compare can list all of one person's labels" with scenarios {
       "",
       "2 compared: 1 confirmed, 0 corrected, 1 not in the table",
     ])
+  })
+}
+
+test "a full-width space after a term isn't a correction" with scenarios {
+  with_book(() => {
+    write_file("son", clan_file(two_sons[..2]))
+    write_file("padded", "path,term\nfather,父亲\u{3000}\nson,儿子\n")
+    expect run_command("compare son padded")
+      == printed(["2 compared: 2 confirmed, 0 corrected, 0 not in the table"])
   })
 }
 
