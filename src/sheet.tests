@@ -1,0 +1,34 @@
+import random
+import ./records
+import ./samples { clan_text, terms_text }
+import ./terms { Terms }
+
+// What a keyboard, or text that's pasted from a web page, can leave in a cell.
+const spaces: List<Str> = [" ", "\t", "\u{a0}", "\u{2003}", "\u{3000}"]
+const zero_width: List<Str> = ["\u{200b}", "\u{200e}", "\u{2060}", "\u{feff}"]
+
+// Pads each cell and heading, and changes the spaces between words. No sample has a quoted cell.
+fn padded(text: Str, seed: u64) -> Text {
+  var rng = random.new(seed)
+  text.lines()
+    .map(
+      line => line.split(',')
+        .map(cell => {
+          words = cell.replace(" ", spaces[rng.below(spaces.size)])
+          padding(edit rng) + words + padding(edit rng)
+        })
+        .join(",")
+    )
+    .join("\n")
+}
+
+fn padding(edit rng: random.Rng) -> Text {
+  unseen = spaces + zero_width
+  List.filled_by(rng.below(3), _ => unseen[rng.below(unseen.size)]).join("")
+}
+
+test "what can't be seen around a cell changes nothing that's read" (seed: u64) {
+  clan = clan_text + "41,某,M,5,,,,,,,2 7 8,\n,,,,,,,,,,,\n"
+  expect records.parse(padded(clan, seed)) == records.parse(clan)
+  expect Terms.parse(padded(terms_text, seed)).entries == Terms.parse(terms_text).entries
+}
