@@ -36,7 +36,8 @@ The exit code is 0 even if there are corrections. It's 2 for a mistake in a file
 and 1 if the older function fails or the output can't be written.
 
 ## The files
-Both are CSV in UTF-8. All of the columns below have to be there, and any others are ignored.
+Both are CSV in UTF-8. All of the columns below have to be there, and any others are ignored. So are
+spaces and invisible marks around a cell, including full-width ones.
 
 | Clan column | Holds |
 |-|-|

@@ -1,5 +1,6 @@
 // The clan's records as the editors wrote them, with relatives named by record number.
 import csv
+import unicode
 import ./birth { BirthDate, Rank, Sex }
 import ./sheet { Mistake }
 
@@ -49,7 +50,7 @@ fn record_of(line: Int, row: Row) -> Record {
   born = row.born.map(date => BirthDate.parse(date)
     else fail Mistake { line, message: "born must be like 1902, 1902-03 or 1902-03-15" })
 
-  spouses = row.spouses.words().map(word => RecordNumber(word.to_int()
+  spouses = unicode.words(row.spouses).map(word => RecordNumber(word.to_int()
     else fail Mistake { line, message: "spouses must be record numbers, with spaces between" }))
 
   Record {

@@ -1,5 +1,6 @@
 // The editors' table, in which each row gives the term for a path such as "father > elder brother".
 import csv
+import unicode
 import ./birth { Seniority }
 import ./sheet { Mistake }
 import ./steps { Kin, Step }
@@ -75,7 +76,7 @@ pub fn Terms.parse(text: Str) -> Terms {
     if row.term.is_empty() { fail Mistake { line, message: "the term is missing" } }
     path = row.path.split('>').map(step => parse_pattern(step) else fail Mistake {
       line,
-      message: "\"{step.trim()}\" isn't a step such as wife, elder brother or adoptive son",
+      message: "\"{unicode.trim(step)}\" isn't a step such as wife, elder brother or adoptive son",
     })
 
     if why_impossible(path) is some(message) { fail Mistake { line, message } }
@@ -91,7 +92,7 @@ pub fn Terms.parse(text: Str) -> Terms {
 
 // Reads "[elder | younger] [adoptive] KIN".
 fn parse_pattern(text: Str) -> Pattern? {
-  var words = text.words().list()
+  var words = unicode.words(text)
   kin = try Kin.from_name(try words.pop())
   needs_adoption = words.last() == "adoptive"
   if needs_adoption { _ = words.pop() }
