@@ -85,6 +85,19 @@ test "a full-width space after a name doesn't hide a namesake" with scenarios {
   })
 }
 
+// Unicode has 李 twice, and text that's converted from an older encoding may use either.
+test "a name is the same however its characters are encoded" with scenarios {
+  with_book(() => {
+    write_file("wives", clan_file([
+      "1,甲,M,1,,,,,,,2",
+      "2,\u{f9e1}氏,F,1,,,,,,,",
+      "3,李氏,F,1,,,,,,,",
+    ]))
+    expect run_command("term wives terms 1 {each("李氏", "\u{f9e1}氏", "李氏\u{3000}")}")
+      == refused("several people have that name, so give a number: \u{f9e1}氏 #2, 李氏 #3")
+  })
+}
+
 test "a mistake is reported with its file and line" with scenarios {
   with_book(() => {
     write_file("bad", clan_file(["1,甲,M,1,,,2,,,,"]))
