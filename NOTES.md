@@ -45,5 +45,6 @@
 - Any month may have days 1 to 31, so that lunar dates can be written. There's no leap month, so
   give just the year for a birth in one.
 - A name that several people share has to be given as a number, and a person can't be looked up
-  from their own viewpoint.
+  from their own viewpoint. Names that differ only in case, or in how a character is encoded, count
+  as the same. A name that's also a record's number means that record.
 - Control characters in a name or a term are printed as U+FFFD.

@@ -1,5 +1,6 @@
 // Joins the records into a Clan, and refuses a book that contradicts itself.
 import graph
+import unicode
 import ./birth { Birth, BirthDate, Rank, Sex }
 import ./clan { Clan, Id, Line, Parents, Person, are_marriages_mutual, has_real_parents }
 import ./records { Record, RecordNumber }
@@ -71,9 +72,10 @@ pub fn Book.matches(self, who: Str) -> List<Id> {
     return [id]
   }
 
+  name = unicode.name_key(who)
   var ids = List<Id>()
   for id, record in @records {
-    if record.name == who { ids.push(id) }
+    if unicode.name_key(record.name) == name { ids.push(id) }
   }
 
   ids
