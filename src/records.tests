@@ -30,6 +30,11 @@ test "a spreadsheet's byte-order mark, blank rows and extra columns are passed o
   expect parse(text).map(record => (record.line, record.number)) == [(3, 1)]
 }
 
+test "extra columns may share a heading" {
+  text = "备注,备注," + clan_file(["founder,moved south,1,甲,M,1,,,,,,,"])
+  expect parse(text).map(record => record.name) == ["甲"]
+}
+
 // Otherwise a misspelled heading would lose every adoption.
 test "a missing column is refused" {
   expect parse(clan_file([]).replace("adoptive_father", "adoptive father")) fails Mistake {
