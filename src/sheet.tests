@@ -32,3 +32,26 @@ test "what can't be seen around a cell changes nothing that's read" (seed: u64) 
   expect records.parse(padded(clan, seed)) == records.parse(clan)
   expect Terms.parse(padded(terms_text, seed)).entries == Terms.parse(terms_text).entries
 }
+
+data Column { heading: Heading, place: u8 }
+type Heading = note | remark | blank
+
+test "extra columns change nothing that's read, wherever they are" (extras: List<Column>) {
+  var sheet = clan_text.lines().map(line => line.split(',').map(cell => Text(cell)))
+  for extra in extras {
+    heading = if extra.heading is :blank { "" } else { extra.heading.name }
+    for at, edit row in sheet {
+      row.insert(Int(extra.place) % (row.size + 1), if at == 0 { heading } else { "{at}" })
+    }
+  }
+
+  expect records.parse(sheet.map(row => row.join(",")).join("\n")) == records.parse(clan_text)
+}
+
+// Otherwise one of the two would be passed over without a word.
+test "a column that's read can't be there twice" {
+  expect Terms.parse("path,term,{each("term", "path", " term")}\nfather,父,爹") fails Mistake {
+    line: 1,
+    message: "two columns have the same name",
+  }
+}
