@@ -57,3 +57,4 @@ expect complaint("1,甲,M,1,,,,,,,2;3") == "2: spouses must be record numbers, w
 expect complaint("1,甲,M,1,,0,,,,,") == "2: rank must be at least 1"
 expect complaint("one,甲,M,1,,,,,,,") == "2: number must be a whole number"
 expect complaint("1,甲,M") == "2: a row has a different number of cells than the header"
+expect complaint("1,甲,M,1,,,,,,,2,3") == "2: a row has a different number of cells than the header"

@@ -6,22 +6,19 @@ pub data Mistake { line: Int, message: Text }
 
 // Returns each row with its line. Columns that T doesn't have are ignored.
 pub fn rows<T: csv.Csv + Owned>(text: Str) -> List<(Int, T)> {
-  var rows = List<(Int, T)>()
+  columns = csv.column_names<T>()
+  var rows = List<(Int, T)>(), reader = csv.reader(text, ',')
   {
-    var reader = csv.named_reader(text, ',')
-    reader.rename_columns(trimmed)
-    for column in csv.column_names<T>() {
-      if not reader.names.has(column) {
-        fail Mistake { line: 1, message: "there's no column named {column}" }
+    headings = next_cells(edit reader) else []
+    positions = columns.map(column => position_of(column, headings))
+    while next_cells(edit reader) is some(cells) {
+      if cells.size != headings.size {
+        fail Mistake { line: reader.line, message: "{csv.ErrorKind.wrong_cell_count.message()}" }
       }
-    }
-
-    while reader.next() {
-      cells = reader.row.map(cell => trimmed(cell))
 
       // A spreadsheet writes a blank row as a line of commas.
       if cells.all(cell => cell.is_empty()) { continue }
-      row = decode<T>(reader.names, cells) catch csv.RecordError(error) {
+      row = decode<T>(columns, positions.map(at => cells[at])) catch csv.RecordError(error) {
         fail Mistake { line: reader.line, message: "{error.column} {error.message}" }
       }
 
@@ -32,6 +29,18 @@ pub fn rows<T: csv.Csv + Owned>(text: Str) -> List<(Int, T)> {
   }
 
   rows
+}
+
+fn position_of(column: Text, headings: [Text]) -> Size {
+  if headings.count(heading => heading == column) > 1 {
+    fail Mistake { line: 1, message: "two columns have the same name" }
+  }
+
+  headings.find(column) else fail Mistake { line: 1, message: "there's no column named {column}" }
+}
+
+fn next_cells(edit reader: csv.Reader) -> List<Text>? {
+  if reader.next() { reader.row.map(cell => trimmed(cell)) } else { none }
 }
 
 // Drops what can't be seen at either end, such as a Chinese keyboard's full-width space.
