@@ -64,6 +64,23 @@ test "term says when there's no term, or no relation" with scenarios {
   })
 }
 
+// Each man has three sons with the next one's daughter, and no marriage is recorded.
+test "a row for a distant ancestor doesn't multiply the paths between in-laws" with scenarios {
+  var rows: List<Text> = ["50,某,M,1,,,,,,,"]
+  for man in 10..=40 by 10 {
+    rows.push("{man},某,M,1,,,,,,,")
+    rows.push("{man + 1},某氏,F,1,,,{man + 10},,,,")
+    for son in 2..=4 { rows.push("{man + son},某,M,2,,,{man},{man + 1},,,") }
+  }
+
+  with_book(() => {
+    write_file("in-laws", clan_file(rows.map(row => row[..])))
+    write_file("longer", "{terms_text}{"father > ".repeat(17)}father,十八世祖\n")
+    expect run_command("term in-laws terms 10 50").stdout.count("no term") == 1
+    expect run_command("term in-laws longer 10 50").stdout.count("no term") == 1
+  })
+}
+
 test "a person has to be one other record" with scenarios {
   with_book(() => {
     expect run_command("term clan terms 1 99") == refused("no record has the number or the name 99")

@@ -44,3 +44,17 @@ make_clan 'for (n = 0; n < 300; n += 5) {
   person(300, "M")'
 "$PROGRAM" term clan.csv "$terms" 0 300 > out
 test "$(grep -c ', 180 generations above$' out)" = 1
+
+echo "the same, with a row that's as long as they are"
+{ cat "$terms"; awk 'BEGIN { for (n = 1; n < 180; n++) printf "father > "; print "father,远祖" }'; } > long.csv
+timeout 20 "$PROGRAM" term clan.csv long.csv 0 300 > out
+test "$(grep -c ', 180 generations above$' out)" = 1
+
+# Each man has eight sons with the next one's daughter, so there are eight ways from him to her.
+echo "every pair of 600 people whose marriages aren't recorded, with that row"
+make_clan 'for (n = 0; n < 600; n += 10) {
+    person(n, "M"); person(n + 1, "F", "", n < 590 ? n + 10 : "")
+    for (son = 2; son < 10; son++) person(n + son, "M", "", n, n + 1)
+  }'
+timeout 60 "$PROGRAM" compare clan.csv long.csv > out
+tail -n 1 out | grep -q '^359400 compared'
