@@ -162,6 +162,24 @@ test "in most intermarried clans, the order of the rows decides which tie is kep
   expect affected > 10
 }
 
+type RowLength = Int where 0 <= it <= 20
+
+// A brother's father is one's own, so no closest path begins as this row does.
+test "a row that fits no path changes no answer, however long it is" (
+  seed: u64,
+  length: RowLength,
+) {
+  people = invent(:intermarried, seed, 32)
+  var rng = random.new(seed)
+  kin = ["father", "mother", "brother", "sister", "husband", "wife"]
+  row = List.filled_by(length, _ => " > {kin[rng.below(kin.size)]}").join("")
+  longer = Terms.parse("{terms_text}brother > father{row},某\n")
+  before = all_answers(people, in_order(people))
+  for pair, answer in all_answers(people, in_order(people), longer) {
+    expect answer == before[pair]
+  }
+}
+
 test "elder and younger are never wrong about the facts that the records hide" (
   shape: Shape,
   seed: u64,
