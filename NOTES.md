@@ -10,7 +10,8 @@
 - **Are sons and daughters ranked together?** Here they're ranked apart, as in 长子 and 长女, so
   only dates can say whether a sister is older than her brother.
 - **Which term is right for someone who is related in two ways?** Here it's the closest tie by
-  descent, and also a tie by marriage that's at least as close. Equal ties are all given.
+  descent, and also a tie by marriage that's at least as close. Equal ties are all given, apart
+  from long ones with no term.
 - **Should one row cover distant kin, as 族兄 and 族叔 do?** Here each row is one exact path, so a
   distant relative gets a path and a generation but no term until the editors add the row.
 
@@ -32,8 +33,9 @@
 - A rank stays with the birth father, so only dates order an adopted child among the new siblings.
 - Two parents count as married only if `spouses` says so. Otherwise they're related through their
   child, as in `son > mother`.
-- If tied paths are longer than every row of the table, one by descent and one by marriage is shown
-  for each generation distance. Which one may depend on the order of the rows, but none has a term.
+- Of the tied paths that have more than six links and start no row of the table, one by descent and
+  one by marriage is shown for each generation distance. Which one may depend on the order of the
+  clan's rows, but none has a term.
 - Within a line, paths with terms come first, and then the shortest. `compare` follows the order
   of the clan's rows. If both lines have the same paths, they're printed once, as "both lines".
 - A path with no term is shown with the words of the row that would name it.

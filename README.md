@@ -65,8 +65,9 @@ The table has the columns `path` and `term`, and the first row that fits is used
 
 **Which path.** The closest by descent is always given, and the closest by marriage too unless it's
 longer. The closer path has fewer links between parent and child or husband and wife, or else fewer
-between mother and child, so the father's side comes first. Paths that tie are all given, if
-they're short enough to have terms.
+between mother and child, so the father's side comes first. Paths that tie are all given if
+they have up to six links, or if the table has a row that starts with their steps. The other ties
+have no term and can run to millions, so one stands for the rest at its distance in generations.
 
 ## What's proved, and what's tested
 The proofs begin with the rows of the two files, once their cells have been read, and end where an
@@ -79,8 +80,9 @@ Proved:
 - **Each path is real, keeps to its line, and is one of the closest,** as "Which path" has it. In
   the birth line no step is adoptive, and in the adoptive line an adopted person's only parents are
   the adoptive ones.
-- **No closest path is missed,** unless it's longer than every row of the table. Then one of the
-  same length and generation is given. Two people who are linked in a line always get a path in it.
+- **No closest path is missed,** unless it has more than six links and no term. Then another like
+  it is given, of the same length and generation. Two people who are linked in a line always get a
+  path in it.
 - **The steps describe the path.** Each names the right kin and person, says adoptive just if it
   crosses an adoption, and is compared with the latest person of its generation.
 - **Birth order isn't guessed.** A step says elder or younger only if the two dates settle it
@@ -91,8 +93,8 @@ Proved:
 - **Renumbering or reordering the records neither adds nor removes a term** between two people, and
   changes no distance in generations. In the birth line, nor does adding or removing an adoption.
 - **The reverse lookup finds the way back.** For each path, it has one in the same line that goes
-  down as many generations as that went up. It's the same path backwards, unless it's longer than
-  every row.
+  down as many generations as that went up. It's the same path backwards, unless that has more than
+  six links and no term.
 - **`compare` misses no correction.** If it succeeds, it has compared each speaker with everyone
   else, by the label that Python returned for that pair. A label is corrected exactly when a term
   that was found differs from it, and each such pair is handed over to be printed with its paths.
@@ -100,6 +102,7 @@ Proved:
 Only tested, on generated clans:
 - All that the two commands print, including the totals, against a plain search of every walk.
 - No path is given twice, and renumbering doesn't change the order of the terms.
+- Of the ties that may be dropped, just one of each kind is given at each distance.
 - An adoption doesn't change which of the long ties is shown in the birth line.
 - A clan is refused for its ranks just if they repeat or contradict its dates, and the sound clans
   are accepted. The proofs say nothing about which files are refused.
@@ -111,5 +114,6 @@ That Python returned a label for each person is checked at run time. A test chec
 book/terms.csv imply an order just where their rows ask for it, but nothing checks that they're good
 Chinese usage.
 
-src/routes.stet defines the closest paths for the proofs, and src/renumbering.stet and
-src/reversal.stet state those two rules. `stet prove --list-claims` lists every claim.
+src/routes.stet defines the closest paths for the proofs, and src/ties.stet says which ties may be
+dropped. src/renumbering.stet and src/reversal.stet state those two rules.
+`stet prove --list-claims` lists every claim.

@@ -1,9 +1,10 @@
 // Names relatives, by tracing each line of the clan and matching the path to the editors' table.
 import ./clan { Clan, Id, Line }
-import ./routes { height, is_closest, is_route }
+import ./routes { is_closest, is_route, represents }
 import ./search { Search }
 import ./steps { Step, describes, has_recorded_order }
 import ./terms { Terms, is_term_for }
+import ./ties { Ties, usual_limit }
 import ./tree { Hop, Tree }
 
 // One way that two people are related. It has no term if the table has no row for it.
@@ -20,17 +21,20 @@ pub type Kinship {
   pub readonly birth: Tree,
   pub readonly adoptive: Tree,
   pub readonly terms: Terms,
+  pub readonly ties: Ties,
 }
   claim @birth.line is :birth and @adoptive.line is :adoptive
+  claim @ties.is_for(@terms)
 
 pub spec fn Kinship.is_of(self, clan: Clan, terms: Terms) -> Bool {
   @birth.clan == clan and @adoptive.clan == clan and @terms == terms
 }
 
-pub fn Kinship.new(clan: Clan, take terms: Terms) -> Kinship {
-  claim result.is_of(clan, old terms)
+pub fn Kinship.new(clan: Clan, take terms: Terms, tie_limit: Size = usual_limit) -> Kinship {
+  claim result.is_of(clan, old terms) and result.ties.limit == tie_limit
 
-  Kinship { birth: Tree(clan, :birth), adoptive: Tree(clan, :adoptive), terms }
+  ties = Ties(terms, tie_limit)
+  Kinship { birth: Tree(clan, :birth), adoptive: Tree(clan, :adoptive), terms, ties }
 }
 
 // The clan as one speaker sees it. Making one searches the whole clan, and then answers are quick.
@@ -41,22 +45,16 @@ pub type Viewpoint {
 }
   claim identical(@birth.tree, @kinship.birth) and identical(@adoptive.tree, @kinship.adoptive)
   claim @birth.start == @adoptive.start
-  claim is_ready(@birth, @kinship.terms) and is_ready(@adoptive, @kinship.terms)
-
-// Whether the search is over, and has dropped no tie that could have a term.
-spec fn is_ready(search: Search, terms: Terms) -> Bool {
-  search.is_finished()
-    and every entry in terms.entries { entry.hop_count() <= search.longest_named }
-}
+  claim identical(@birth.ties, @kinship.ties) and identical(@adoptive.ties, @kinship.ties)
+  claim @birth.is_finished() and @adoptive.is_finished()
 
 pub fn Kinship.viewpoint(self, speaker: Id) -> Viewpoint {
   claim identical(result.kinship, self) and result.birth.start == speaker
 
-  longest_named = @terms.longest_named()
   Viewpoint {
     kinship: self,
-    birth: Search(@birth, speaker, longest_named),
-    adoptive: Search(@adoptive, speaker, longest_named),
+    birth: Search(@birth, speaker, @ties),
+    adoptive: Search(@adoptive, speaker, @ties),
   }
 }
 
@@ -74,27 +72,23 @@ pub spec fn is_sound(
     and every step in relation.steps { has_recorded_order(tree.clan, step) }
 }
 
-// Whether the route is there, or else it's longer than every row, and a tie at its distance is.
-pub spec fn is_given(terms: Terms, found: [Relation], route: [Hop]) -> Bool {
-  any relation in found {
-    relation.route.size == route.size
-      and height(relation.route) == height(route)
-      and (relation.route == route
-        or every entry in terms.entries { entry.hop_count() < route.size })
-  }
+// Whether the route is there, or else it's spare, and a spare tie at its distance is.
+pub spec fn is_given(clan: Clan, ties: Ties, found: [Relation], route: [Hop]) -> Bool {
+  any relation in found { represents(clan, ties, relation.route, route) }
 }
 
 // Nothing is made up, no closest route is missed, and people who are related get an answer.
 pub spec fn are_relations(
   tree: Tree,
   terms: Terms,
+  ties: Ties,
   speaker: Id,
   relative: Id,
   found: [Relation],
 ) -> Bool {
   (every relation in found { is_sound(tree, terms, speaker, relative, relation) })
     and (every route: List<Hop> {
-      if is_closest(tree, speaker, relative, route) { is_given(terms, found, route) }
+      if is_closest(tree, speaker, relative, route) { is_given(tree.clan, ties, found, route) }
     })
     and every route: List<Hop> {
       if is_route(tree, speaker, relative, route) { found.size > 0 }
@@ -102,8 +96,8 @@ pub spec fn are_relations(
 }
 
 pub spec fn Kinship.is_answer(self, speaker: Id, relative: Id, answer: Answer) -> Bool {
-  are_relations(@birth, @terms, speaker, relative, answer.birth)
-    and are_relations(@adoptive, @terms, speaker, relative, answer.adoptive)
+  are_relations(@birth, @terms, @ties, speaker, relative, answer.birth)
+    and are_relations(@adoptive, @terms, @ties, speaker, relative, answer.adoptive)
 }
 
 pub fn Viewpoint.answer(self, relative: Id) -> Answer {
@@ -121,8 +115,8 @@ pub fn Viewpoint.answer(self, relative: Id) -> Answer {
 }
 
 fn relations(search: Search, terms: Terms, relative: Id) -> List<Relation> {
-  proved require is_ready(search, terms)
-  claim are_relations(search.tree, terms, search.start, relative, result)
+  proved require search.is_finished()
+  claim are_relations(search.tree, terms, search.ties, search.start, relative, result)
 
   var found = List<Relation>()
   closest = search.routes_to(relative)
@@ -136,7 +130,7 @@ fn relations(search: Search, terms: Terms, relative: Id) -> List<Relation> {
     found.push(Relation { term: terms.term_for(path), steps: path, route })
   }
 
-  prove are_relations(search.tree, terms, search.start, relative, found)
+  prove are_relations(search.tree, terms, search.ties, search.start, relative, found)
 
   // The search finds ties in the order of the records, which mustn't decide the order of the terms.
   found.sort_by(relation => relation.position())

@@ -64,16 +64,18 @@ test "a term implies an order just if its row asks for that order, of the relati
 }
 
 const shipped_terms: Terms = Terms.parse(terms_text)
+const no_terms: Terms = Terms.parse("path,term")
 
 // Returns the answer for every pair, keyed by their positions in `people`.
 fn all_answers(
   people: [Invented],
   numbers: [Int],
   terms: Terms = shipped_terms,
+  tie_limit: Size = usual_limit,
 ) -> Map<(Int, Int), Answer> {
   book = Book.parse(file_of(people, numbers))
   positions = book.records.map(record => record.name.to_int() else panic("names are positions"))
-  kinship = Kinship(book.clan, terms)
+  kinship = Kinship(book.clan, terms, tie_limit)
   var answers = Map<(Int, Int), Answer>()
   for speaker, from in positions {
     viewpoint = kinship.viewpoint(speaker)
@@ -90,11 +92,11 @@ fn in_order(people: [Invented]) -> List<Int> { List.filled_by(people.size, at =>
 
 fn terms_of(found: [Relation]) -> List<Text?> { found.map(relation => relation.term) }
 
-fn expect_same_when_renumbered(people: [Invented], terms: Terms, seed: u64) {
+fn expect_same_when_renumbered(people: [Invented], terms: Terms, tie_limit: Size, seed: u64) {
   var numbers = in_order(people).map(at => at * 7 - 20), rng = random.new(seed)
   rng.shuffle(edit numbers)
-  renumbered = all_answers(people, numbers, terms)
-  for pair, before in all_answers(people, in_order(people), terms) {
+  renumbered = all_answers(people, numbers, terms, tie_limit)
+  for pair, before in all_answers(people, in_order(people), terms, tie_limit) {
     after = renumbered.get(pair) else panic("it has the same people")
     expect terms_of(after.birth) == terms_of(before.birth)
     expect terms_of(after.adoptive) == terms_of(before.adoptive)
@@ -104,16 +106,16 @@ fn expect_same_when_renumbered(people: [Invented], terms: Terms, seed: u64) {
 }
 
 test "renumbering and reordering the records never changes a term" (shape: Shape, seed: u64) {
-  expect_same_when_renumbered(invent(shape, seed, 14), shipped_terms, seed)
+  expect_same_when_renumbered(invent(shape, seed, 14), shipped_terms, usual_limit, seed)
 }
 
 type HopLimit = Int where 0 <= it <= 5
 
-// A table with a term of its own for each of the clan's paths, up to this many hops. Longer ties
-// are dropped, and dropping a shorter one would lose a term.
+// A table with a term of its own for each of the clan's paths, up to this many hops. Dropping one
+// of those would lose a term.
 fn terms_up_to(limit: HopLimit, people: [Invented]) -> Terms {
   var paths = Set<Text>()
-  for _, answer in all_answers(people, in_order(people), table_of_length(limit)) {
+  for _, answer in all_answers(people, in_order(people), no_terms, limit) {
     for relation in answer.birth + answer.adoptive {
       if relation.route.size <= limit { paths.add(words(relation)) }
     }
@@ -124,15 +126,15 @@ fn terms_up_to(limit: HopLimit, people: [Invented]) -> Terms {
   Terms.parse("path,term\n" + rows.join(""))
 }
 
-fn table_of_length(hops: Size) -> Terms {
-  Terms.parse(if hops == 0 { "path,term" } else { "path,term\n{"son > ".repeat(hops - 1)}son,孙" })
-}
-
 fn words(relation: Relation) -> Text { relation.steps.map(step => step.words()).join(" > ") }
 
-test "renumbering changes no term when ties are dropped" (seed: u64, limit: HopLimit) {
+test "renumbering changes no term when ties are dropped" (
+  seed: u64,
+  limit: HopLimit,
+  tie_limit: HopLimit,
+) {
   people = invent(:intermarried, seed, 14)
-  expect_same_when_renumbered(people, terms_up_to(limit, people), seed)
+  expect_same_when_renumbered(people, terms_up_to(limit, people), tie_limit, seed)
 }
 
 test "a row that's written as a path is shown is accepted, and names that path" (
@@ -150,11 +152,10 @@ test "a row that's written as a path is shown is accepted, and names that path" 
 
 // The tests of dropped ties would show nothing if the generated clans had none.
 test "in most intermarried clans, the order of the rows decides which tie is kept" {
-  terms = table_of_length(1)
   clans = List.filled_by(20, seed => invent(:intermarried, u64(seed), 14))
   affected = clans.count(people => {
-    backward = all_answers(people, in_order(people).reversed(), terms)
-    all_answers(people, in_order(people), terms).any(
+    backward = all_answers(people, in_order(people).reversed(), no_terms, 1)
+    all_answers(people, in_order(people), no_terms, 1).any(
       (pair, answer) => backward[pair].birth.map(words).sorted() != answer.birth.map(words).sorted()
     )
   })
@@ -201,10 +202,11 @@ test "the reverse lookup is as many generations below as the lookup is above" (
   shape: Shape,
   seed: u64,
   limit: HopLimit?,
+  has_terms: Bool,
 ) {
   people = invent(shape, seed, 14)
-  terms = if limit is some(hops) { table_of_length(hops) } else { shipped_terms }
-  answers = all_answers(people, in_order(people), terms)
+  terms = if has_terms { shipped_terms } else { no_terms }
+  answers = all_answers(people, in_order(people), terms, limit else usual_limit)
   for (from, to), there in answers {
     back = answers.get((to, from)) else panic("every pair has an answer")
     expect distances(back.birth, -1) == distances(there.birth, 1)
@@ -239,22 +241,37 @@ fn traced(relation: Relation) -> Traced {
   }
 }
 
-// Of the ties that are too long to have terms, any one may be kept for each kind and distance.
-fn expect_paths_of_model(people: [Invented], line: Line, longest_named: Size) {
-  answers = all_answers(people, in_order(people), table_of_length(longest_named))
+// Such as "father son wife ", for `brother > wife`.
+fn hop_words(path: Traced) -> Text {
+  words = path.steps.map(step => "{step.kin} ").join("")
+  words.replace("brother", "father son").replace("sister", "father daughter")
+}
+
+// The table has a row for each of `named`. Of the ties that are over the limit and begin none of
+// those, any one may be kept for each kind and distance.
+fn expect_paths_of_model(people: [Invented], line: Line, tie_limit: Size, named: [Traced] = []) {
+  rows = Set.of(named.map(path => path.steps.map(step => step.kin[..]).join(" > ") + ",某\n"))
+  terms = Terms.parse("path,term\n" + rows.keys().join(""))
+  answers = all_answers(people, in_order(people), terms, tie_limit)
   for from in 0..people.size {
     for to, expected in model.paths_from(people, line, from) {
       if from == to { continue }
       answer = answers.get((from, to)) else panic("every pair has an answer")
       found = (if line is :birth { answer.birth } else { answer.adoptive }).map(traced)
       expect found.all(path => expected.has(path))
+      spare = expected.filter(
+        path => path.people.size > tie_limit
+          and not named.any(row => hop_words(row).starts_with(hop_words(path)))
+      )
       for path in expected {
-        if path.people.size <= longest_named {
-          expect found.count(each => each == path) == expected.count(each => each == path)
-        } else {
+        if spare.has(path) {
           expect found.count(
-            each => each.is_descent == path.is_descent and each.generations == path.generations
+            each => spare.has(each)
+              and each.is_descent == path.is_descent
+              and each.generations == path.generations
           ) == 1
+        } else {
+          expect found.count(each => each == path) == expected.count(each => each == path)
         }
       }
     }
@@ -270,11 +287,23 @@ test "the paths are those that a plain search of every walk finds" (
   expect_paths_of_model(invent(shape, seed, 8), line, 7)
 }
 
-test "with a short table, only the ties that can't have terms are dropped" (
+test "with no terms, only the ties over the limit are dropped" (
   shape: Shape,
   seed: u64,
   line: Line,
   limit: HopLimit,
 ) {
   expect_paths_of_model(invent(shape, seed, 8), line, limit)
+}
+
+test "a tie over the limit is kept just if it begins a row, or stands for the others" (
+  shape: Shape,
+  seed: u64,
+  line: Line,
+  limit: HopLimit,
+) {
+  people = invent(shape, seed, 8)
+  var rng = random.new(seed)
+  paths = model.paths_from(people, line, rng.below(8)).flat_map(each => each)
+  expect_paths_of_model(people, line, limit, paths.filter(_ => rng.below(2) == 0))
 }

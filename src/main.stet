@@ -54,7 +54,9 @@ fn print_term(book: Book, take terms: Terms, speaker: Id, relative: Id) {
   claim if succeeds { report.lookup(book, speaker, relative, _) returned _ }
   claim before report.lookup(_, _, _, answer) {
     any Kinship.new returned kinship {
-      kinship.is_of(book.clan, old terms) and kinship.is_answer(speaker, relative, answer)
+      kinship.is_of(book.clan, old terms)
+        and kinship.ties.limit == 6
+        and kinship.is_answer(speaker, relative, answer)
     }
   }
 
@@ -85,7 +87,7 @@ fn print_comparison(book: Book, take terms: Terms, options: CompareOptions) {
   }
 
   claim before comparison.compare(viewpoint, _, _, _) {
-    viewpoint.kinship.is_of(book.clan, old terms)
+    viewpoint.kinship.is_of(book.clan, old terms) and viewpoint.kinship.ties.limit == 6
   }
 
   // Every correction is printed, along with the answer that it was judged by.

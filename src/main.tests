@@ -209,12 +209,12 @@ test "compare stops, with no totals, if the older function fails" with scenarios
 
 const kin_words = ["father", "mother", "son", "daughter", "brother", "sister", "husband", "wife"]
 
-// A path of one or two steps is its own term. The last row is too long to fit, and keeps every tie.
+// A path of one or two steps is its own term.
 fn plain_table() -> Text {
   pairs = kin_words
     .flat_map(first => kin_words.map(second => "{first} > {second}"))
     .filter(path => path != "father > son" and path != "father > daughter")
-  paths = kin_words.map(kin => Text(kin)) + pairs + ["{"son > ".repeat(7)}son"]
+  paths = kin_words.map(kin => Text(kin)) + pairs
   "path,term\n" + paths.map(path => "{path},{path}\n").join("")
 }
 
@@ -276,6 +276,7 @@ fn read_block(text: Str, heading_size: Size) -> Block {
   Block { heading: lines[..heading_size].map(line => Text(line)), paths: paths.sorted() }
 }
 
+// No path among seven people has more than six hops, so every tie is shown.
 const clan_size = 7
 
 test "compare prints just the labels that the table contradicts, each with all of its paths" (

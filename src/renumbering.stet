@@ -9,6 +9,7 @@ import ./records { Record, RecordNumber }
 import ./routes { gives_way, height, is_closest, is_descent, is_route, is_through_mother, mothers }
 import ./steps { Step, describes, latest_below }
 import ./terms { Terms, fits, is_term_for }
+import ./ties { Ties, begins, spare_route_fits_no_row }
 import ./tree { Hop, Tree, is_recorded }
 
 // A lookup in one book.
@@ -44,8 +45,19 @@ pub proof fn renumbering_changes_no_term(
   b = if line is :birth { after.kinship.birth } else { after.kinship.adoptive }
   (terms, was, now) =
     (before.kinship.terms, before.answer.in_line(line), after.answer.in_line(line))
-  same_tree_has_same_terms(a, b, shuffle, terms, before.speaker, before.relative, was, now)
-  same_tree_has_same_terms(b, a, shuffle.undone(), terms, after.speaker, after.relative, now, was)
+  both = (before.kinship.ties, after.kinship.ties)
+  same_tree_has_same_terms(a, b, shuffle, terms, both, before.speaker, before.relative, was, now)
+  same_tree_has_same_terms(
+    b,
+    a,
+    shuffle.undone(),
+    terms,
+    (both.1, both.0),
+    after.speaker,
+    after.relative,
+    now,
+    was,
+  )
 }
 
 // Whether the rows say the same of the same people, whatever their numbers. The birth line doesn't

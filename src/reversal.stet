@@ -3,11 +3,11 @@ import ./clan { Id, Line }
 import ./kinship { Answer, Kinship, Relation, are_relations, is_given }
 import ./routes { gives_way, height, is_closest, is_descent, is_route, mothers }
 import ./terms { Terms }
+import ./ties { Ties }
 import ./tree { Hop, Link, Tree, generations, is_recorded }
 
 // For each path in a lookup, the reverse lookup has one in the same line that goes down as many
-// generations as it went up. It's that very path walked backwards, unless it's longer than every
-// row of the table.
+// generations as it went up. It's that very path walked backwards, unless that's spare.
 pub proof fn reverse_lookup_finds_the_way_back(
   kinship: Kinship,
   a: Id,
@@ -24,27 +24,36 @@ pub proof fn reverse_lookup_finds_the_way_back(
   }
 
   claim every relation in there.in_line(line) {
-    is_given(kinship.terms, back.in_line(line), way_back(relation.route))
+    is_given(
+      if line is :birth { kinship.birth.clan } else { kinship.adoptive.clan },
+      kinship.ties,
+      back.in_line(line),
+      way_back(relation.route),
+    )
   }
 
   match line {
-    :birth => way_back_is_given(kinship.birth, kinship.terms, a, b, there.birth, back.birth)
-    :adoptive =>
-      way_back_is_given(kinship.adoptive, kinship.terms, a, b, there.adoptive, back.adoptive)
+    :birth =>
+      way_back_is_given(kinship.birth, kinship.terms, kinship.ties, a, b, there.birth, back.birth)
+    :adoptive => way_back_is_given(
+      kinship.adoptive, kinship.terms, kinship.ties, a, b, there.adoptive, back.adoptive,
+    )
   }
 }
 
 proof fn way_back_is_given(
   tree: Tree,
   terms: Terms,
+  ties: Ties,
   a: Id,
   b: Id,
   there: [Relation],
   back: [Relation],
 ) {
-  require are_relations(tree, terms, a, b, there) and are_relations(tree, terms, b, a, back)
+  require are_relations(tree, terms, ties, a, b, there)
+    and are_relations(tree, terms, ties, b, a, back)
   claim every relation in there {
-    is_given(terms, back, way_back(relation.route))
+    is_given(tree.clan, ties, back, way_back(relation.route))
       and height(way_back(relation.route)) == -height(relation.route)
   } by {
     way_back_is_closest(tree, a, b, relation.route)

@@ -1,5 +1,6 @@
 // Says, for the claims, what a route is and which routes are the closest. None of this runs.
-import ./clan { Id }
+import ./clan { Clan, Id }
+import ./ties { Ties }
 import ./tree { Hop, Tree, is_recorded }
 
 // Whether the hops lead from `start` to `end`, and each is recorded in the tree's line.
@@ -49,12 +50,11 @@ pub spec fn is_closest(tree: Tree, start: Id, end: Id, route: [Hop]) -> Bool {
   }
 }
 
-// A route is given as it is, unless it's too long to have a term. Then a tie at its distance will
-// do.
-pub spec fn represents(longest_named: Size, given: [Hop], route: [Hop]) -> Bool {
+// A route is given as it is, unless it's spare. Then a spare tie at its distance will do.
+pub spec fn represents(clan: Clan, ties: Ties, given: [Hop], route: [Hop]) -> Bool {
   given.size == route.size
     and height(given) == height(route)
-    and (route.size > longest_named or given == route)
+    and (given == route or (ties.is_spare(clan, given) and ties.is_spare(clan, route)))
 }
 
 // Whether `given` has only the closest routes, stands for all of them, and is empty only if there's
@@ -63,13 +63,13 @@ pub spec fn are_closest_routes(
   tree: Tree,
   start: Id,
   end: Id,
-  longest_named: Size,
+  ties: Ties,
   given: [List<Hop>],
 ) -> Bool {
   (every route in given { is_closest(tree, start, end, route) })
     and (every route: List<Hop> {
       if is_closest(tree, start, end, route) {
-        any each in given { represents(longest_named, each, route) }
+        any each in given { represents(tree.clan, ties, each, route) }
       }
     })
     and every route: List<Hop> {

@@ -2,7 +2,8 @@
 //
 // A route by descent goes up to a common ancestor and then down. Any other is by marriage. Of two
 // routes, the closer has fewer hops, or else fewer links between a mother and her child. Neither
-// count depends on the direction or on the order of the records, and routes that tie are all kept.
+// count depends on the direction or on the order of the records. Routes that tie are all kept,
+// except that one spare route stands for the others at its distance.
 part proofs/search
 
 import ./clan { Id }
@@ -10,6 +11,8 @@ import ./routes {
   are_closest_routes, represents, gives_way, height, is_closer, is_closest, is_descent, is_route,
   is_through_mother, mothers,
 }
+import ./steps { kin_by }
+import ./ties { Ties, begins }
 import ./tree { Hop, Link, Tree, is_recorded }
 
 table Phase {
@@ -26,6 +29,7 @@ table phase_after(phase: Phase, link: Link) -> Phase {
 }
 
 // A route from the start. `last` has the position of the trail that it extends, and its last hop.
+// `outline` has the position of an outline that the route follows, if there is one.
 data Trail {
   last: (Size, Hop)?,
   end: Id,
@@ -33,10 +37,13 @@ data Trail {
   hop_count: Int,
   mother_count: Int,
   generations: Int,
+  outline: Size?,
   route: ProofOnly<List<Hop>>,
 }
 
 fn Trail.cost(self) -> (Int, Int) { (@hop_count, @mother_count) }
+
+fn Trail.is_spare(self, ties: Ties) -> Bool { @hop_count > ties.limit and @outline is none }
 
 // Whether the trail adds one hop to an earlier trail, or else has none.
 spec fn follows(trails: [Trail], at: Int, trail: Trail) -> Bool {
@@ -47,13 +54,13 @@ spec fn follows(trails: [Trail], at: Int, trail: Trail) -> Bool {
 pub type Search {
   pub readonly tree: read Tree,
   pub readonly start: Id,
-  pub readonly longest_named: Size,
+  pub readonly ties: read Ties,
   trails: List<Trail>,
   // The positions of the closest trails, for each person and phase.
   closest: List<[List<Size>; 3]>,
 }
   claim every at, trail in @trails { follows(@trails, at, trail) }
-  claim every trail in @trails { is_measured(@tree, @start, trail) }
+  claim every trail in @trails { is_measured(@tree, @ties, @start, trail) }
   claim every id, phases in @closest {
     every phase, positions in phases {
       every at in positions {
@@ -83,19 +90,17 @@ pub type Search {
 
 // Whether the search has begun at the start, and has extended every trail that it kept.
 pub spec fn Search.is_finished(self) -> Bool {
-  covers(@tree, @longest_named, @trails, @start, []) and @has_extended(@trails.size)
+  covers(@tree, @ties, @trails, @start, []) and @has_extended(@trails.size)
 }
 
-// No route of more than `longest_named` hops can have a term. Past that, ties are kept only if they
-// end in different generations, since intermarriage can double their number at each generation.
-pub fn Search.new(tree: Tree, start: Id, longest_named: Size) -> Search {
+pub fn Search.new(tree: Tree, start: Id, ties: Ties) -> Search {
   claim identical(result.tree, tree) and result.start == start
-  claim result.longest_named == longest_named and result.is_finished()
+  claim identical(result.ties, ties) and result.is_finished()
 
   var search = Search {
     tree,
     start,
-    longest_named,
+    ties,
     trails: [],
     closest: List.filled_by(tree.clan.people.size, _ => [[], [], []]),
   }
@@ -107,6 +112,7 @@ pub fn Search.new(tree: Tree, start: Id, longest_named: Size) -> Search {
     hop_count: 0,
     mother_count: 0,
     generations: 0,
+    outline: if ties.outlines.is_empty() { none } else { 0 },
     route: proof_only([]),
   })
 
@@ -114,7 +120,7 @@ pub fn Search.new(tree: Tree, start: Id, longest_named: Size) -> Search {
   var next = 0
   while next < search.trails.size {
     invariant 0 <= next <= search.trails.size
-    invariant covers(tree, longest_named, search.trails, start, [])
+    invariant covers(tree, ties, search.trails, start, [])
     invariant search.has_extended(next)
 
     // So no trail by marriage is kept before a shorter one to the same person has been offered.
@@ -130,7 +136,7 @@ pub fn Search.new(tree: Tree, start: Id, longest_named: Size) -> Search {
         invariant is_breadth_first(search.trails, next)
         invariant search.has_tried(next, tree.hops[trail.end][..done])
 
-        search.offer(extended(tree, trail, next, hop))
+        search.offer(extended(tree, ties, trail, next, hop))
       }
     }
 
@@ -140,12 +146,12 @@ pub fn Search.new(tree: Tree, start: Id, longest_named: Size) -> Search {
   search
 }
 
-fn extended(tree: Tree, trail: Trail, position: Size, hop: Hop) -> Trail {
+fn extended(tree: Tree, ties: Ties, trail: Trail, position: Size, hop: Hop) -> Trail {
   claim every start: Id {
-    if is_measured(tree, start, trail)
+    if is_measured(tree, ties, start, trail)
         and hop.from == trail.end
         and is_recorded(tree.clan, tree.line, hop) {
-      is_measured(tree, start, result)
+      is_measured(tree, ties, start, result)
     }
   }
 
@@ -156,6 +162,15 @@ fn extended(tree: Tree, trail: Trail, position: Size, hop: Hop) -> Trail {
     hop_count: trail.hop_count + 1,
     mother_count: trail.mother_count + if joins_mother_and_child(tree, hop) { 1 } else { 0 },
     generations: trail.generations + hop.link.rise,
+    outline: if trail.outline is some(followed) {
+      ties.continuing(
+        followed,
+        trail.hop_count,
+        kin_by(hop.link, tree.clan.people[hop.to].birth.sex),
+      )
+    } else {
+      none
+    },
     route: proof_only(trail.route + [hop]),
   }
 }
@@ -170,10 +185,10 @@ fn joins_mother_and_child(tree: Tree, hop: Hop) -> Bool {
 
 // Keeps the trail, unless it's beaten by one that ends at the same person in the same phase.
 fn Search.offer(edit self, trail: Trail) {
-  proved require follows(@trails, @trails.size, trail) and is_measured(@tree, @start, trail)
+  proved require follows(@trails, @trails.size, trail) and is_measured(@tree, @ties, @start, trail)
   proved require every earlier in @trails { earlier.hop_count <= trail.hop_count }
   claim identical(@trails, old @trails) or identical(@trails, old @trails + [trail])
-  claim covers(@tree, @longest_named, @trails, trail.end, trail.route)
+  claim covers(@tree, @ties, @trails, trail.end, trail.route)
   claim every at in 0..(old @trails).size {
     if @is_kept(at) { (old self).is_kept(at) }
   }
@@ -187,8 +202,10 @@ fn Search.offer(edit self, trail: Trail) {
     if trail.cost() < best { rivals.clear() }
   }
 
-  if trail.hop_count > @longest_named
-      and rivals.any(at => @trails[at].generations == trail.generations) {
+  if trail.is_spare(@ties)
+      and rivals.any(
+        at => @trails[at].is_spare(@ties) and @trails[at].generations == trail.generations
+      ) {
     return
   }
 
@@ -211,7 +228,7 @@ fn Search.is_detour(self, trail: Trail) -> Bool {
 // Returns the closest routes by descent, and then the closest by marriage unless they're longer.
 pub fn Search.routes_to(self, end: Id) -> List<List<Hop>> {
   proved require @is_finished()
-  claim are_closest_routes(@tree, @start, end, @longest_named, result)
+  claim are_closest_routes(@tree, @start, end, @ties, result)
 
   [rising, falling, by_marriage] = @closest[end]
   var found = rising + falling
@@ -233,7 +250,7 @@ pub fn Search.routes_to(self, end: Id) -> List<List<Hop>> {
 
   prove every route: List<Hop> {
     if is_closest(@tree, @start, end, route) {
-      any at in found { represents(@longest_named, @trails[at].route, route) }
+      any at in found { represents(@tree.clan, @ties, @trails[at].route, route) }
     }
   } by {
     closest_is_answered(self, end, route)

@@ -1,6 +1,7 @@
 import ./book { Book }
 import ./clan { Line }
 import ./samples { clan_file }
+import ./terms { Terms }
 
 // Returns each route as the names along it, after the first.
 fn routes(
@@ -8,12 +9,13 @@ fn routes(
   from: Str,
   to: Str,
   line: Line = :birth,
-  longest_named: Size = 9,
+  limit: Size = 9,
+  row: Str = "son",
 ) -> List<Text> {
   book = Book.parse(clan_file(rows))
   start = book.records.find_where(record => record.name == from) else panic("no {from}")
   end = book.records.find_where(record => record.name == to) else panic("no {to}")
-  Search(Tree(book.clan, line), start, longest_named)
+  Search(Tree(book.clan, line), start, Ties(Terms.parse("path,term\n{row},某"), limit))
     .routes_to(end)
     .map(route => route.map(hop => book.records[hop.to].name).join(" "))
 }
@@ -65,10 +67,19 @@ const exchange: List<Str> = [
   "8,Y,M,3,,,5,4,,,",
 ]
 
-test "routes that tie are all kept, if they're short enough to have terms" {
-  expect routes(exchange, "X", "Y", longest_named: 4)
-    == ["Ason A Adaughter Y", "Bdaughter B Bson Y"]
-  expect routes(exchange, "X", "Y", longest_named: 3).size == 1
+test "routes that tie are all kept, if they're short" {
+  expect routes(exchange, "X", "Y", limit: 4) == ["Ason A Adaughter Y", "Bdaughter B Bson Y"]
+  expect routes(exchange, "X", "Y", limit: 3).size == 1
+}
+
+test "a longer tie is kept if it could have a term, and so is one that couldn't" {
+  row = each(
+    "father > sister > son",
+    "mother > brother > elder son",
+    "mother > brother > son > wife",
+  )
+  expect routes(exchange, "X", "Y", limit: 0, row: row).size == 2
+  expect routes(exchange, "X", "Y", limit: 0, row: "mother > brother > daughter").size == 1
 }
 
 test "a tie between two generations is kept however long it is" {
@@ -79,6 +90,6 @@ test "a tie between two generations is kept however long it is" {
     "4,Bdaughter,F,2,,,2,,,,",
   ]
 
-  expect routes(each_weds_the_others_daughter, "A", "B", longest_named: 0).sorted()
+  expect routes(each_weds_the_others_daughter, "A", "B", limit: 0).sorted()
     == ["Adaughter B", "Bdaughter B"]
 }

@@ -20,7 +20,7 @@ pub table Kin | rise: Int | hop_count: Size {
 // to a child or a sibling has a peer.
 pub data Step { kin: Kin, is_adoptive: Bool, person: Id, peer: Id?, seniority: Seniority? }
 
-table kin_by(link: Link, sex: Sex) -> Kin {
+pub table kin_by(link: Link, sex: Sex) -> Kin {
   :parent | :male   => :father
   :parent | :female => :mother
   :child  | :male   => :son
@@ -66,7 +66,7 @@ spec fn describes_end(clan: Clan, route: [Hop], step: Step) -> Bool {
     and has_recorded_order(clan, step)
 }
 
-spec fn names_kin(kin: Kin, link: Link, is_man: Bool, is_sibling: Bool) -> Bool {
+pub spec fn names_kin(kin: Kin, link: Link, is_man: Bool, is_sibling: Bool) -> Bool {
   is_man == (kin is :father | :son | :brother | :husband) and match kin {
     :father | :mother => link is :parent
     :son | :daughter => link is :child and not is_sibling
@@ -75,7 +75,7 @@ spec fn names_kin(kin: Kin, link: Link, is_man: Bool, is_sibling: Bool) -> Bool 
   }
 }
 
-spec fn is_male(clan: Clan, id: Id) -> Bool {
+pub spec fn is_male(clan: Clan, id: Id) -> Bool {
   clan.people.get(id) is some(person) and person.birth.sex is :male
 }
 

@@ -2,6 +2,8 @@ import ./book { Book }
 import ./clan { Line }
 import ./samples { clan_file }
 import ./search { Search }
+import ./terms { Terms }
+import ./ties { Ties }
 import ./tree { Tree }
 
 // Each record's number is its position.
@@ -21,7 +23,8 @@ const family: List<Str> = [
 fn steps_between(start: Id, end: Id, line: Line = :birth) -> List<Step> {
   clan = Book.parse(clan_file(family)).clan
   tree = Tree(clan, line)
-  along(clan, Search(tree, start, 9).routes_to(end)[0])
+  ties = Ties(Terms.parse("path,term"), 9)
+  along(clan, Search(tree, start, ties).routes_to(end)[0])
 }
 
 fn path(start: Id, end: Id, line: Line = :birth) -> Text {

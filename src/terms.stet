@@ -55,16 +55,6 @@ fn Pattern.accepts(self, kin: Kin, is_adoptive: Bool, order: Seniority?) -> Bool
     and (@seniority is none or @seniority == order)
 }
 
-// How many hops a route has, if this row fits it.
-pub spec fn Entry.hop_count(self) -> Int { @path.sum(pattern => pattern.kin.hop_count) }
-
-// The number of hops in the longest path that has a term.
-pub fn Terms.longest_named(self) -> Size {
-  claim every entry in @entries { entry.hop_count() <= result }
-
-  @entries.map(entry => entry.path.sum(pattern => pattern.kin.hop_count)).max() else 0
-}
-
 data Row { path: Text, term: Text }
 
 Row is csv.Csv

@@ -26,9 +26,6 @@ test "an adoptive step takes the ordinary term unless the table has one for it" 
   expect terms.term_for([step(:mother, is_adoptive: true)]) == "母亲"
 }
 
-expect table_of(uncles).longest_named() == 3
-expect table_of([]).longest_named() == 0
-
 fn complaint(rows: [Str]) -> Text {
   _ = table_of(rows) catch mistake { return "{mistake.line}: {mistake.message}" }
   "accepted"

@@ -136,22 +136,15 @@ proof fn moved_route_has_same_steps(
   }
 }
 
-proof fn steps_have_every_hop(clan: Clan, route: [Hop], path: [Step]) {
-  require describes(clan, route, path)
-  claim path.sum(step => step.kin.hop_count) == route.size
-
-  if path.last() is some(step) {
-    steps_have_every_hop(clan, route[..route.size - step.kin.hop_count], path[..path.size - 1])
-  }
-}
-
-proof fn long_route_has_no_term(tree: Tree, terms: Terms, start: Id, end: Id, relation: Relation) {
-  require is_sound(tree, terms, start, end, relation)
-  claim if every entry in terms.entries { entry.hop_count() < relation.route.size } {
-    relation.term is none
-  }
-
-  steps_have_every_hop(tree.clan, relation.route, relation.steps)
+proof fn moved_route_follows_same_outlines(
+  a: Tree,
+  b: Tree,
+  shuffle: Shuffle,
+  ties: Ties,
+  route: [Hop],
+) {
+  require is_same_tree(a, b, shuffle)
+  claim ties.is_spare(b.clan, shuffle.route(route)) == ties.is_spare(a.clan, route)
 }
 
 proof fn same_tree_has_same_terms(
@@ -159,14 +152,16 @@ proof fn same_tree_has_same_terms(
   b: Tree,
   shuffle: Shuffle,
   terms: Terms,
+  ties: (Ties, Ties),
   start: Id,
   end: Id,
   before: [Relation],
   after: [Relation],
 ) {
   require is_same_tree(a, b, shuffle) and is_same_tree(b, a, shuffle.undone())
-  require are_relations(a, terms, start, end, before)
-  require are_relations(b, terms, shuffle.moved(start), shuffle.moved(end), after)
+  require ties.1.is_for(terms)
+  require are_relations(a, terms, ties.0, start, end, before)
+  require are_relations(b, terms, ties.1, shuffle.moved(start), shuffle.moved(end), after)
   claim are_among(before, after)
 
   prove every relation in before {
@@ -177,7 +172,11 @@ proof fn same_tree_has_same_terms(
     moved = shuffle.route(relation.route)
     moved_route_is_closest(a, b, shuffle, start, end, relation.route)
     moved_route_has_same_measure(a, b, shuffle, relation.route)
-    long_route_has_no_term(a, terms, start, end, relation)
+    moved_route_follows_same_outlines(a, b, shuffle, ties.1, relation.route)
+    if ties.1.is_spare(a.clan, relation.route) {
+      spare_route_fits_no_row(ties.1, terms, a.clan, relation.route, relation.steps)
+    }
+
     prove every other in after {
       if other.route == moved { other.term == relation.term }
     } by {
@@ -186,11 +185,9 @@ proof fn same_tree_has_same_terms(
     }
 
     prove every other in after {
-      if every entry in terms.entries { entry.hop_count() < other.route.size } {
-        other.term is none
-      }
+      if ties.1.is_spare(b.clan, other.route) { other.term is none }
     } by {
-      long_route_has_no_term(b, terms, shuffle.moved(start), shuffle.moved(end), other)
+      spare_route_fits_no_row(ties.1, terms, b.clan, other.route, other.steps)
     }
   }
 }

@@ -7,29 +7,31 @@ spec fn phase_of(route: [Hop]) -> Phase {
   if route.last() is some(hop) and hop.link is :child { :falling } else { :rising }
 }
 
-// Whether the trail's phase and counts are those of its route.
-spec fn is_measured(tree: Tree, start: Id, trail: Trail) -> Bool {
+// Whether the trail's phase, counts and outline are those of its route.
+spec fn is_measured(tree: Tree, ties: Ties, start: Id, trail: Trail) -> Bool {
   is_route(tree, start, trail.end, trail.route)
     and trail.phase == phase_of(trail.route)
     and trail.hop_count == trail.route.size
     and trail.mother_count == mothers(tree, trail.route)
     and trail.generations == height(trail.route)
+    and if trail.outline is some(at) {
+      at < ties.outlines.size and begins(tree.clan, ties.outlines[at], trail.route)
+    } else {
+      every outline in ties.outlines { not begins(tree.clan, outline, trail.route) }
+    }
 }
 
 // Whether a search that has `kept` has no need of `route`, if the two end at the same person.
-spec fn stands_in(tree: Tree, longest_named: Size, kept: [Hop], route: [Hop]) -> Bool {
+spec fn stands_in(tree: Tree, ties: Ties, kept: [Hop], route: [Hop]) -> Bool {
   if phase_of(route) is :by_marriage and kept.size < route.size { return true }
   phase_of(kept) == phase_of(route)
     and (is_closer(tree, kept, route)
-      or (kept.size == route.size
-        and mothers(tree, kept) == mothers(tree, route)
-        and height(kept) == height(route)
-        and (route.size > longest_named or kept == route)))
+      or (mothers(tree, kept) == mothers(tree, route) and represents(tree.clan, ties, kept, route)))
 }
 
-spec fn covers(tree: Tree, longest_named: Size, trails: [Trail], end: Id, route: [Hop]) -> Bool {
+spec fn covers(tree: Tree, ties: Ties, trails: [Trail], end: Id, route: [Hop]) -> Bool {
   any trail in trails {
-    trail.end == end and stands_in(tree, longest_named, trail.route, route)
+    trail.end == end and stands_in(tree, ties, trail.route, route)
   }
 }
 
@@ -42,7 +44,7 @@ spec fn Search.is_kept(self, at: Int) -> Bool {
 // Whether the trail at this position has been offered with each of these hops added.
 spec fn Search.has_tried(self, at: Int, hops: [Hop]) -> Bool {
   0 <= at < @trails.size and every hop in hops {
-    covers(@tree, @longest_named, @trails, hop.to, @trails[at].route + [hop])
+    covers(@tree, @ties, @trails, hop.to, @trails[at].route + [hop])
   }
 }
 
@@ -63,19 +65,18 @@ proof fn one_more_hop(tree: Tree, route: [Hop], hop: Hop) {
 
 // Returns the position of a kept trail that stands in for the route.
 spec fn Search.stand_in(self, end: Id, route: [Hop]) -> Int {
-  require covers(@tree, @longest_named, @trails, end, route)
+  require covers(@tree, @ties, @trails, end, route)
   claim @is_kept(result) and @trails[result].end == end
-  claim stands_in(@tree, @longest_named, @trails[result].route, route)
+  claim stands_in(@tree, @ties, @trails[result].route, route)
 
-  at = @trails.find_where(
-    trail => trail.end == end and stands_in(@tree, @longest_named, trail.route, route)
-  ) else return 0
+  at = @trails.find_where(trail => trail.end == end and stands_in(@tree, @ties, trail.route, route))
+    else return 0
   if @is_kept(at) { at } else { @closest[end][Int(@trails[at].phase)][0] }
 }
 
 proof fn covers_every_route(search: Search, end: Id, route: [Hop]) {
   require search.is_finished() and is_route(search.tree, search.start, end, route)
-  claim covers(search.tree, search.longest_named, search.trails, end, route)
+  claim covers(search.tree, search.ties, search.trails, end, route)
 
   if route.last() is some(hop) {
     before = route[..route.size - 1]
@@ -85,7 +86,7 @@ proof fn covers_every_route(search: Search, end: Id, route: [Hop]) {
     prove search.tree.hops[hop.from].has(hop)
     one_more_hop(search.tree, before, hop)
     one_more_hop(search.tree, kept, hop)
-    prove stands_in(search.tree, search.longest_named, kept + [hop], route)
+    prove stands_in(search.tree, search.ties, kept + [hop], route)
   }
 }
 
@@ -126,7 +127,8 @@ proof fn answer_is_closest(search: Search, end: Id, at: Int) {
 proof fn closest_is_answered(search: Search, end: Id, route: List<Hop>) {
   require search.is_finished() and is_closest(search.tree, search.start, end, route)
   claim any at in 0..search.trails.size {
-    search.is_answer(end, at) and represents(search.longest_named, search.trails[at].route, route)
+    search.is_answer(end, at)
+      and represents(search.tree.clan, search.ties, search.trails[at].route, route)
   }
 
   covers_every_route(search, end, route)
@@ -139,7 +141,7 @@ proof fn closest_is_answered(search: Search, end: Id, route: List<Hop>) {
     }
   }
 
-  prove represents(search.longest_named, search.trails[at].route, route)
+  prove represents(search.tree.clan, search.ties, search.trails[at].route, route)
   prove search.is_answer(end, at)
 }
 
