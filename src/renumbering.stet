@@ -36,7 +36,6 @@ pub proof fn renumbering_changes_no_term(
   claim are_among(before.answer.in_line(line), after.answer.in_line(line))
   claim are_among(after.answer.in_line(line), before.answer.in_line(line))
 
-  saying_the_same_is_mutual(before.book.records, after.book.records, line, shuffle)
   same_records_make_same_clan(before.book, after.book, line, shuffle)
 
   // The same goes the other way, so the second clan has no closer route that the first lacks.

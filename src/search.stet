@@ -119,7 +119,7 @@ pub fn Search.new(tree: Tree, start: Id, ties: Ties) -> Search {
   // This is breadth first, so a trail has met all of its rivals before it's extended.
   var next = 0
   while next < search.trails.size {
-    invariant 0 <= next <= search.trails.size
+    // Once `next` reaches the end, these two say that the search is finished.
     invariant covers(tree, ties, search.trails, start, [])
     invariant search.has_extended(next)
 

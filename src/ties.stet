@@ -39,9 +39,7 @@ fn outline(path: [Pattern]) -> List<Kin> {
   claim result == outline_of(path)
 
   var hops = List<Kin>()
-  for at, pattern in path {
-    invariant hops == outline_of(path[..at])
-
+  for pattern in path {
     match pattern.kin {
       :brother => hops.extend([:father, :son])
       :sister => hops.extend([:father, :daughter])

@@ -254,8 +254,3 @@ proof fn same_cell_has_same_parent(
 
   if parents.1 is some(id) { prove cells.0 == a[shuffle.from[id]].number }
 }
-
-proof fn saying_the_same_is_mutual(a: [Record], b: [Record], line: Line, shuffle: Shuffle) {
-  require say_the_same(a, b, line, shuffle)
-  claim say_the_same(b, a, line, shuffle.undone())
-}

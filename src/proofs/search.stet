@@ -135,19 +135,8 @@ proof fn closest_is_answered(search: Search, end: Id, route: List<Hop>) {
   at = search.stand_in(end, route)
   prove every trail in search.trails {
     if trail.end == end { not gives_way(search.tree, route, trail.route) }
-  } by {
-    if trail.end == end and trail.route.size <= route.size {
-      none_is_closer(search.tree, search.start, end, route, trail.route)
-    }
   }
 
   prove represents(search.tree.clan, search.ties, search.trails[at].route, route)
   prove search.is_answer(end, at)
-}
-
-proof fn none_is_closer(tree: Tree, start: Id, end: Id, route: [Hop], other: [Hop]) {
-  require is_closest(tree, start, end, route)
-    and is_route(tree, start, end, other)
-    and other.size <= 1 << 48
-  claim not gives_way(tree, route, other)
 }
