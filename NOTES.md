@@ -14,6 +14,19 @@
   from long ones with no term.
 - **Should one row cover distant kin, as 族兄 and 族叔 do?** Here each row is one exact path, so a
   distant relative gets a path and a generation but no term until the editors add the row.
+- **Should `compare` list more than corrections?** A label for a pair with no term is only counted,
+  unless `--all` is given, even if it calls a stranger 祖父 or guesses 弟 for an unknown order. In
+  book/ that's 566 pairs of 1,560. And a label that's right in one line is confirmed if the other
+  has no term, as 父亲 is for the birth father of a son who was adopted out of the family.
+- **Should an adoption by one parent keep the other?** Here it doesn't, so a son whose record gives
+  only his father's first wife as `adoptive_mother` has no father in the adoptive line. To keep
+  him, give him as `adoptive_father` too.
+- **Should birth order be inferred through a third person?** Here it isn't. A sister born in 1905
+  calls an undated first son 兄弟, even if the second son was born in 1900.
+- **Should records that can't be true be refused?** A child born before a parent is accepted, and
+  so is a marriage to one's own child or to someone of the same sex. Checking dates against the
+  parents' would also catch 9999 for unknown, or 02-03-15 for 1902, which are read as the years
+  9999 and 2 and can give a wrong elder or younger.
 
 ## Rules that must always hold
 1. Renumbering the records never changes a term.

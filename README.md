@@ -107,12 +107,13 @@ Only tested, on generated clans:
 - A clan is refused for its ranks just if they repeat or contradict its dates, and the sound clans
   are accepted. The proofs say nothing about which files are refused.
 - A path, written as a row of the table, is accepted and names that path.
+- Extra columns, and spaces around cells, change nothing that's read.
 
-Tested by example: reading the cells, the other refusals, finding a person by name or number, the
-order of the paths, the Python function and what it's told of each record, and time on large clans.
-That Python returned a label for each person is checked at run time. A test checks that the terms in
-book/terms.csv imply an order just where their rows ask for it, but nothing checks that they're good
-Chinese usage.
+Tested by example: reading the cells, keeping the table's rows in order, the other refusals, finding
+the people that the command line names, the order of the paths, the Python function and what it's
+told of each record, and time on large clans. That Python returned a label for each person is
+checked at run time. A test checks that the terms in book/terms.csv imply an order just where their
+rows ask for it, but nothing checks that they're good Chinese usage.
 
 src/routes.stet defines the closest paths for the proofs, and src/ties.stet says which ties may be
 dropped. src/renumbering.stet and src/reversal.stet state those two rules.

@@ -15,8 +15,8 @@ pub data Comparison { speaker: Id, relative: Id, old_label: Text, answer: Answer
 
 pub data WrongLabelCount { expected: Int, returned: Int }
 
-// A label is confirmed only if it's the whole answer. One that's right in a single line is
-// corrected, since it hides the other.
+// A label is confirmed only if it's the only term. One that's right in a single line is corrected
+// if the other line has a different term, but not if it has none.
 pub fn judge(old_label: Str, answer: Answer) -> Verdict {
   spec found = answer.birth + answer.adoptive
   claim (result is :corrected)
