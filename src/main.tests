@@ -138,6 +138,32 @@ test "a date with no dashes, or a zero for an unknown year, decides no order" wi
   })
 }
 
+// Expects both commands to refuse the clan, even for two strangers who are added after its rows.
+fn expect_clan_refused(rows: [Str], message: Str) {
+  write_file("bad", clan_file(rows) + "\n8,客,M,1,,,,,,,\n9,宾,M,1,,,,,,,")
+  for command in [
+    "term bad terms 2 1",
+    "term bad terms 2 3",
+    "term bad terms 8 9",
+    "compare bad terms",
+    "compare bad terms --from 1",
+    "compare bad terms --from 8 --all",
+  ] {
+    expect run_command(command) == refused("bad:{message}")
+  }
+}
+
+test "a placeholder or a shortened year decides no order" with scenarios {
+  born = each("9999", "02-03-15", "02-03")
+  with_book(
+    () => expect_clan_refused(
+      ["1,陈父,M,1,,,,,,,", "2,甲,M,2,1905,,1,,,,", "3,乙,M,2,{born},,1,,,,"],
+      "4: born must be like 1902, 1902-03 or 1902-03-15, with a year of three or four digits from "
+        + "001 to 9998. Leave an unknown date blank",
+    )
+  )
+}
+
 // The younger son has the earlier record.
 const two_sons: List<Str> = [
   "1,父,M,1,,,,,,,", "2,次,M,2,,2,1,,,,", "3,长,M,2,,1,1,,,,", "4,客,M,1,,,,,,,",
