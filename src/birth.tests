@@ -7,6 +7,20 @@ test "a year has one to four digits, so that it can be a reign's" {
   expect BirthDate.parse(each("0", "10000") + each("", "-03", "-03-15")) is none
 }
 
+test "a year is read just if it has three or four digits and is from 1 to 9998" {
+  digits = each(1..=5)
+  for number in 0..10.pow(digits) {
+    written = number.zero_pad(digits)
+    expected: List<BirthDate?> = if digits is 3 | 4 and 1 <= number <= 9998 {
+      [:in_year(number), :in_month(number, 3), :on_day(number, 3, 5)]
+    } else {
+      [none, none, none]
+    }
+
+    expect [written, "{written}-03", "{written}-3-5"].map(text => BirthDate.parse(text)) == expected
+  }
+}
+
 test "what isn't a date is refused" {
   text = each("", "c1902", "-1902", "1902-", "1902-13", "1902-00", "1902-1-32", "1902-1-1-1")
   expect BirthDate.parse(text) is none
