@@ -24,9 +24,7 @@
 - **Should birth order be inferred through a third person?** Here it isn't. A sister born in 1905
   calls an undated first son 兄弟, even if the second son was born in 1900.
 - **Should records that can't be true be refused?** A child born before a parent is accepted, and
-  so is a marriage to one's own child or to someone of the same sex. Checking dates against the
-  parents' would also catch 9999 for unknown, or 02-03-15 for 1902, which are read as the years
-  9999 and 2 and can give a wrong elder or younger.
+  so is a marriage to one's own child or to someone of the same sex.
 
 ## Rules that must always hold
 1. Renumbering the records never changes a term.

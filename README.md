@@ -43,11 +43,14 @@ spaces and invisible marks around a cell, including full-width ones.
 |-|-|
 | number, name, sex | A unique record number, a name, and M or F |
 | generation | The book's generation number, which only the older function reads |
-| born | 1902, 1902-03 or 1902-03-15, in any one calendar, or blank. A year is from 1 to 9999 |
+| born | 1902, 1902-03 or 1902-03-15, in any one calendar, or blank if it's unknown |
 | rank | 1 for the birth father's first son or first daughter, and so on, or blank |
 | father, mother | The birth parents' numbers, or blank |
 | adoptive_father, adoptive_mother | If either is given, these replace both parents in the adoptive line |
 | spouses | Numbers with spaces between. A marriage needs to be on only one of the two records |
+
+A year is written with three or four digits, and is from 1 to 9998. So the year 38 is `038` or
+`0038`, and `9999` and `02-03-15` are refused.
 
 The table has the columns `path` and `term`, and the first row that fits is used.
 

@@ -5,8 +5,8 @@ pub table Sex | letter: Str {
   female      | "F"
 }
 
-// Calendars and reigns count from 1. More digits are a whole date, such as 19020315.
-pub type Year = Int where 1 <= it <= 9999
+// Calendars and reigns count from 1, and people write 9999 for a year that's unknown.
+pub type Year = Int where 1 <= it <= 9998
 
 pub type Month = Int where 1 <= it <= 12
 
@@ -26,6 +26,10 @@ pub type Seniority = elder | younger
 
 // Reads 1902, 1902-03 or 1902-03-15.
 pub fn BirthDate.parse(text: Str) -> BirthDate? {
+  // With fewer digits, the year may have been shortened, as in 02-03-15.
+  (year_digits, _) = text.cut('-')
+  if year_digits.size is not 3 | 4 { return none }
+
   var parts = List<Int>()
   for part in text.split('-') { parts.push(try Int.of(try part.parse_digits(10))) }
 

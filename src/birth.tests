@@ -2,9 +2,9 @@ expect BirthDate.parse("1902") == :in_year(1902)
 expect BirthDate.parse("1902-03") == :in_month(1902, 3)
 expect BirthDate.parse("1902-02-30") == :on_day(1902, 2, 30)
 
-test "a year has one to four digits, so that it can be a reign's" {
-  expect BirthDate.parse("1") == :in_year(1) and BirthDate.parse("9999") == :in_year(9999)
-  expect BirthDate.parse(each("0", "10000") + each("", "-03", "-03-15")) is none
+test "an early year, such as a reign's, is written with zeros in front" {
+  expect BirthDate.parse("001") == :in_year(1) and BirthDate.parse("0038") == :in_year(38)
+  expect BirthDate.parse(each("0", "38", "10000") + each("", "-03", "-03-15")) is none
 }
 
 test "a year is read just if it has three or four digits and is from 1 to 9998" {

@@ -5,7 +5,7 @@ import server/scenarios { CommandResult, run_command, write_file }
 import ./invented { Invented, Shape, file_of, invent }
 import ./model { PlainStep, Traced }
 import ./old_terms { OldTerms }
-import ./samples { clan_file, clan_text, terms_text }
+import ./samples { bad_date_message, clan_file, clan_text, terms_text }
 
 fn with_book(scene: fn()) {
   scenarios.run(main, autostart: false, files: [("clan", clan_text), ("terms", terms_text)], scene)
@@ -133,8 +133,7 @@ test "a date with no dashes, or a zero for an unknown year, decides no order" wi
       "2,甲,M,2,1905,,1,,,,",
       "3,乙,M,2,{born},,1,,,,",
     ]))
-    expect run_command("term sons terms 2 3")
-      == refused("sons:4: born must be like 1902, 1902-03 or 1902-03-15")
+    expect run_command("term sons terms 2 3") == refused("sons:4: {bad_date_message}")
   })
 }
 
@@ -158,8 +157,7 @@ test "a placeholder or a shortened year decides no order" with scenarios {
   with_book(
     () => expect_clan_refused(
       ["1,陈父,M,1,,,,,,,", "2,甲,M,2,1905,,1,,,,", "3,乙,M,2,{born},,1,,,,"],
-      "4: born must be like 1902, 1902-03 or 1902-03-15, with a year of three or four digits from "
-        + "001 to 9998. Leave an unknown date blank",
+      "4: {bad_date_message}",
     )
   )
 }

@@ -47,8 +47,11 @@ fn record_of(line: Int, row: Row) -> Record {
   sex = Sex.all.first_where(sex => sex.letter == row.sex)
     else fail Mistake { line, message: "sex must be M or F" }
 
-  born = row.born.map(date => BirthDate.parse(date)
-    else fail Mistake { line, message: "born must be like 1902, 1902-03 or 1902-03-15" })
+  born = row.born.map(date => BirthDate.parse(date) else fail Mistake {
+    line,
+    message: "born must be like 1902, 1902-03 or 1902-03-15, with a year of three or four digits "
+      + "from 001 to 9998. Leave an unknown date blank",
+  })
 
   spouses = unicode.words(row.spouses).map(word => RecordNumber(word.to_int()
     else fail Mistake { line, message: "spouses must be record numbers, with spaces between" }))

@@ -1,4 +1,4 @@
-import ./samples { clan_file }
+import ./samples { bad_date_message, clan_file }
 
 test "every column is read" {
   expect parse(clan_file(["7, 陈明德 ,M,3,1902-03,2,1,2,3,4,5 6"])) == [
@@ -52,7 +52,7 @@ fn complaint(row: Str) -> Text {
 
 expect complaint("1,,M,1,,,,,,,") == "2: the name is missing"
 expect complaint("1,甲,X,1,,,,,,,") == "2: sex must be M or F"
-expect complaint("1,甲,M,1,c1900,,,,,,") == "2: born must be like 1902, 1902-03 or 1902-03-15"
+expect complaint("1,甲,M,1,c1900,,,,,,") == "2: {bad_date_message}"
 expect complaint("1,甲,M,1,,,,,,,2;3") == "2: spouses must be record numbers, with spaces between"
 expect complaint("1,甲,M,1,,0,,,,,") == "2: rank must be at least 1"
 expect complaint("one,甲,M,1,,,,,,,") == "2: number must be a whole number"

@@ -3,6 +3,9 @@
 pub const clan_text: Str = embed "../book/clan.csv"
 pub const terms_text: Str = embed "../book/terms.csv"
 
+pub const bad_date_message: Text = "born must be like 1902, 1902-03 or 1902-03-15, with a year of "
+  + "three or four digits from 001 to 9998. Leave an unknown date blank"
+
 // Makes a clan file of these rows. The first row is on line 2.
 pub fn clan_file(rows: [Str]) -> Text {
   "number,name,sex,generation,born,rank,father,mother,adoptive_father,adoptive_mother,spouses\n"
