@@ -10,6 +10,7 @@ pub data Invented {
   adoptive_father: Int?,
   adoptive_mother: Int?,
   spouses: List<Int>,
+  birth_month: Int,  // This is the true one, counted from the start of 1900.
   born: Text,
   rank: Int?,
 }
@@ -20,30 +21,44 @@ fn someone(edit rng: random.Rng, earlier: [Invented], is_male: Bool, percent: In
   rng.choice(candidates)
 }
 
-// One person is born every five months, so that neighbors often share a year.
-fn date(edit rng: random.Rng, position: Int) -> Text {
-  year = 1900 + position * 5 / 12
-  month = 1 + position * 5 % 12
+// One person is born every five months, so that neighbors often share a year. But nobody is born
+// until their birth parents are ten.
+fn next_birth_month(earlier: [Invented], parents: [Int?]) -> Int {
+  var month = earlier.last().map(person => person.birth_month + 5) else 0
+  for parent in parents {
+    if parent is some(at) { month = max(month, earlier[at].birth_month + 120) }
+  }
+
+  month
+}
+
+fn date(edit rng: random.Rng, birth_month: Int) -> Text {
+  year = 1900 + birth_month / 12
+  month = 1 + birth_month % 12
+  if year > 2000 { return "" }  // A parent could be over 100.
   ["", "{year}", "{year}-{month}", "{year}-{month}-15"][rng.below(4)]
 }
 
 fn scattered(seed: u64, size: Int) -> List<Invented> {
   var rng = random.new(seed), people = List<Invented>()
-  for position in 0..size {
+  for _ in 0..size {
     is_male = rng.below(5) < 3
     father = someone(edit rng, people, true, 70)
+    mother = someone(edit rng, people, false, 55)
+    birth_month = next_birth_month(people, [father, mother])
     elders = people.count(other => other.father == father and other.is_male == is_male)
     person = Invented {
       is_male,
       father,
-      mother: someone(edit rng, people, false, 55),
+      mother,
       adoptive_father: someone(edit rng, people, true, 15),
       adoptive_mother: someone(edit rng, people, false, 10),
       spouses: [
         someone(edit rng, people, not is_male, 35),
         someone(edit rng, people, not is_male, 10),
       ].filter_map(spouse => spouse),
-      born: date(edit rng, position),
+      birth_month,
+      born: date(edit rng, birth_month),
       rank: if rng.below(2) == 0 { elders + 1 } else { none },
     }
 
@@ -61,6 +76,8 @@ fn intermarried(seed: u64, size: Int) -> List<Invented> {
     is_male = position % 4 < 2
     elders_start = position / 4 * 4 - 4
     father = one_of_two(edit rng, elders_start, 80)
+    mother = one_of_two(edit rng, elders_start + 2, 80)
+    birth_month = next_birth_month(people, [father, mother])
     elders = people.count(other => other.father == father and other.is_male == is_male)
 
     // A man may marry into the generation before his, so that routes can tie at different
@@ -69,11 +86,12 @@ fn intermarried(seed: u64, size: Int) -> List<Invented> {
     person = Invented {
       is_male,
       father,
-      mother: one_of_two(edit rng, elders_start + 2, 80),
+      mother,
       adoptive_father: one_of_two(edit rng, elders_start, 15),
       adoptive_mother: one_of_two(edit rng, elders_start + 2, 10),
       spouses: [one_of_two(edit rng, spouses_start, 40)].filter_map(spouse => spouse),
-      born: date(edit rng, position),
+      birth_month,
+      born: date(edit rng, birth_month),
       rank: if rng.below(2) == 0 { elders + 1 } else { none },
     }
 
