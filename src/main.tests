@@ -162,6 +162,55 @@ test "a placeholder or a shortened year decides no order" with scenarios {
   )
 }
 
+test "a date that a birth parent's rules out decides no order" with scenarios {
+  with_book(() => {
+    expect_clan_refused(
+      ["1,陈父,M,1,1875,,,,,,", "2,甲,M,2,1905,,1,,,,", "3,乙,M,2,1092,,1,,,,"],
+      "4: 乙 #3, born in 1092, must be born 10 to 100 years after their parent 陈父 #1, born in 1875",
+    )
+    expect_clan_refused(
+      [
+        "1,陈父,M,1,,,,,,,4",
+        "2,甲,M,2,1905,,1,4,,,",
+        "3,乙,M,2,1981-01-01,,1,4,,,",
+        "4,王氏,F,1,1880-12-31,,,,,,",
+      ],
+      "4: 乙 #3, born in 1981, must be born 10 to 100 years after their parent 王氏 #4, born in 1880",
+    )
+  })
+}
+
+test "a father can be 10 or 100, going by the years alone" with scenarios {
+  with_book(() => {
+    write_file("sons", clan_file([
+      "1,陈父,M,1,1875-06-15,,,,,,",
+      "2,甲,M,2,1885-01-01,,1,,,,",
+      "3,乙,M,2,1975-12-31,,1,,,,",
+    ]))
+    expect run_command("term sons terms 2 3") == printed([
+      "甲 #2 → 乙 #3",
+      "  both lines: 弟, same generation",
+      "    brother 乙 #3 (younger than 甲 #2)",
+    ])
+  })
+}
+
+test "an heir can be given to a man who is long dead" with scenarios {
+  with_book(() => {
+    write_file("heir", clan_file([
+      "1,陈父,M,1,0618,,,,,,",
+      "2,甲,M,2,640-05,,1,,3,,",
+      "3,乙,M,1,038,,,,,,",
+    ]))
+    expect run_command("term heir terms 2 3") == printed([
+      "甲 #2 → 乙 #3",
+      "  birth line: no recorded relation",
+      "  adoptive line: 嗣父, 1 generation above",
+      "    adoptive father 乙 #3",
+    ])
+  })
+}
+
 // The younger son has the earlier record.
 const two_sons: List<Str> = [
   "1,父,M,1,,,,,,,", "2,次,M,2,,2,1,,,,", "3,长,M,2,,1,1,,,,", "4,客,M,1,,,,,,,",
