@@ -9,6 +9,7 @@ import ./sheet { Mistake }
 // A person has the same position in `records` and in `clan.people`.
 pub type Book { pub readonly records: List<Record>, pub readonly clan: Clan }
   claim is_transcript(@records, @clan.people)
+  claim every child in @records { has_possible_date(@records, child) }
 
 // Whether the people have all that the records say of births, parents and marriages, and no more.
 pub spec fn is_transcript(all: [Record], people: [Person]) -> Bool {
@@ -50,6 +51,27 @@ pub spec fn refers_to(all: [Record], cell: RecordNumber?, person: Id?) -> Bool {
 
 spec fn are_married(a: Record, b: Record) -> Bool {
   a.spouses.has(b.number) or b.spouses.has(a.number)
+}
+
+spec fn is_born_to(child: Record, parent: Record) -> Bool {
+  child.father == parent.number or child.mother == parent.number
+}
+
+spec fn has_possible_date(all: [Record], child: Record) -> Bool {
+  every parent in all {
+    if is_born_to(child, parent) and child.born is some(date) and parent.born is some(parent_date) {
+      10 <= birth.earliest(date).0 - birth.earliest(parent_date).0 <= 100
+    }
+  }
+}
+
+// Where both have dates, nobody in a book could be as old as their birth father or mother.
+pub proof fn parents_are_born_first(book: Book, child: Id, parent: Id) {
+  require child < book.clan.people.size and book.clan.people[child].born_to.has(parent)
+  claim if book.clan.people[child].birth.date is some(date)
+      and book.clan.people[parent].birth.date is some(parent_date) {
+    parent_date.is_surely_before(date)
+  }
 }
 
 pub fn Book.parse(text: Str) -> Book {

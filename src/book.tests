@@ -1,9 +1,13 @@
+import random
+import ./invented { Invented, Shape, file_of, invent }
 import ./samples { clan_file }
 
-fn complaint(rows: [Str]) -> Text {
-  _ = Book.parse(clan_file(rows)) catch mistake { return "{mistake.line}: {mistake.message}" }
+fn complaint_about(file: Str) -> Text {
+  _ = Book.parse(file) catch mistake { return "{mistake.line}: {mistake.message}" }
   "accepted"
 }
+
+fn complaint(rows: [Str]) -> Text { complaint_about(clan_file(rows)) }
 
 test "a record can name a later one, and a marriage can be on either record or both" {
   people = Book.parse(clan_file([
@@ -107,4 +111,56 @@ test "that's so for any dates of four ranked brothers" {
       born: SampleDate.all[choice / count.pow(rank - 1) % count],
     }))
   }
+}
+
+// With these record numbers, the rows are in any order, and each person's number is their line.
+fn shuffled_lines(edit rng: random.Rng, count: Size) -> List<Int> {
+  var lines = List.filled_by(count, at => at + 2)
+  rng.shuffle(edit lines)
+  lines
+}
+
+fn expect_any_of(complaints: [Text], file: Str) {
+  if complaints.is_empty() {
+    expect complaint_about(file) == "accepted"
+  } else {
+    expect complaints.has(complaint_about(file))
+  }
+}
+
+fn written_year(person: Invented) -> Int? { person.born.cut('-').0.to_int() }
+
+// Each date in turn is moved to just inside and just outside the limits from someone else's.
+test "a clan is refused just if a child isn't 10 to 100 years after a birth parent" (
+  shape: Shape,
+  seed: u64,
+) {
+  var rng = random.new(seed)
+  sound = invent(shape, seed, 8).map(person => Invented { ..person, rank: none })
+  lines = shuffled_lines(edit rng, sound.size)
+  for moved in 0..sound.size {
+    for gap in [-101, -100, -10, -9, 0, 9, 10, 100, 101] {
+      var people = copy sound, complaints = List<Text>()
+      base = written_year(sound[rng.below(sound.size)]) else 1900
+      people[moved].born = "{base + gap}{["", "-01-01", "-06", "-12-31"][rng.below(4)]}"
+      for at, child in people {
+        year = written_year(child) else continue
+        for parent in [child.father, child.mother].filter_map(each => each) {
+          parent_year = written_year(people[parent]) else continue
+          if parent_year + 10 <= year <= parent_year + 100 { continue }
+          complaints.push(
+            "{lines[at]}: {at} #{lines[at]}, born in {year}, must be born 10 to 100 years after "
+              + "their parent {parent} #{lines[parent]}, born in {parent_year}"
+          )
+        }
+      }
+
+      expect_any_of(complaints, file_of(people, lines))
+    }
+  }
+}
+
+test "nothing is checked across a parent who has no date" {
+  expect complaint(["1,祖,M,1,1900,,,,,,", "2,父,M,2,,,1,,,,", "3,子,M,3,1800,,2,,,,"])
+    == "accepted"
 }
