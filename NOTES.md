@@ -23,8 +23,8 @@
   him, give him as `adoptive_father` too.
 - **Should birth order be inferred through a third person?** Here it isn't. A sister born in 1905
   calls an undated first son 兄弟, even if the second son was born in 1900.
-- **Should records that can't be true be refused?** A child born before a parent is accepted, and
-  so is a marriage to one's own child or to someone of the same sex.
+- **Should records that can't be true be refused?** A marriage to one's own child is accepted, and
+  so is one to someone of the same sex.
 
 ## Rules that must always hold
 1. Renumbering the records never changes a term.

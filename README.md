@@ -52,6 +52,12 @@ spaces and invisible marks around a cell, including full-width ones.
 A year is written with three or four digits, and is from 1 to 9998. So the year 38 is `038` or
 `0038`, and `9999` and `02-03-15` are refused.
 
+If a person and their birth father or birth mother both have a date, the child's year must be 10 to
+100 years after that parent's, with both ends included. Only the years count. Adoptive parents aren't
+checked, since an heir may be given to a man who is long dead, and nothing is checked across a parent
+with no date. **A wrong date within these limits can't be caught,** and may give a wrong elder or
+younger.
+
 The table has the columns `path` and `term`, and the first row that fits is used.
 
     father > elder brother,伯父

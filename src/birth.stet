@@ -41,6 +41,12 @@ pub fn BirthDate.parse(text: Str) -> BirthDate? {
   }
 }
 
+pub fn BirthDate.year(self) -> Year {
+  match self {
+    :in_year(year) | :in_month(year, _) | :on_day(year, _, _) => year
+  }
+}
+
 // A year, a month and a day.
 pub type FullDate = (Int, Int, Int)
 

@@ -78,14 +78,15 @@ pub fn Book.parse(text: Str) -> Book {
   claim if succeeds { result.records == records.parse(text) }
 
   all = records.parse(text)
-  book = Book { clan: link(all), records: all }
+  linked = link(all)
+  check_dates(all, linked.people)
+  book = Book { clan: linked, records: all }
   for line in Line.all { book.check_ancestry(line) }
   book.check_ranks()
   book
 }
 
-// Such as "陈明德 #7".
-pub fn Book.label(self, id: Id) -> Text { "{@records[id].name} #{@records[id].number}" }
+pub fn Book.label(self, id: Id) -> Text { @records[id].label() }
 
 // Returns the person with this record number, or else everyone with this name.
 pub fn Book.matches(self, who: Str) -> List<Id> {
@@ -195,6 +196,31 @@ spec fn has_marriages(all: [Record], person: Person, numbers: [RecordNumber]) ->
   every id, record in all {
     if numbers.has(record.number) { person.spouses.has(id) }
   }
+}
+
+// Adoptive parents aren't checked, since an heir may be given to a man who is long dead.
+fn check_dates(all: [Record], people: [Person]) {
+  proved require is_transcript(all, people)
+  claim succeeds == every child in all { has_possible_date(all, child) }
+
+  for id, person in people {
+    for parent in person.born_to.list() { check_age(all[parent], all[id]) }
+  }
+}
+
+const min_parent_age = 10
+const max_parent_age = 100
+
+fn check_age(parent: Record, child: Record) {
+  parent_year = parent.born?.year() else return
+  year = child.born?.year() else return
+  if min_parent_age <= year - parent_year <= max_parent_age { return }
+
+  fail mistake(
+    child,
+    "{child.label()}, born in {year}, must be born {min_parent_age} to {max_parent_age} years "
+      + "after their parent {parent.label()}, born in {parent_year}",
+  )
 }
 
 fn Book.check_ancestry(self, line: Line) {

@@ -22,6 +22,9 @@ pub data Record {
   spouses: List<RecordNumber>,
 }
 
+// Such as "陈明德 #7".
+pub fn Record.label(self) -> Text { "{@name} #{@number}" }
+
 data Row {
   number: Int,
   name: Text,
