@@ -39,6 +39,11 @@ fn date(edit rng: random.Rng, birth_month: Int) -> Text {
   ["", "{year}", "{year}-{month}", "{year}-{month}-15"][rng.below(4)]
 }
 
+// Nobody marries a birth parent, but any other marriage may be drawn.
+fn unless_parent(spouse: Int?, father: Int?, mother: Int?) -> Int? {
+  if spouse == father or spouse == mother { none } else { spouse }
+}
+
 fn scattered(seed: u64, size: Int) -> List<Invented> {
   var rng = random.new(seed), people = List<Invented>()
   for _ in 0..size {
@@ -56,7 +61,7 @@ fn scattered(seed: u64, size: Int) -> List<Invented> {
       spouses: [
         someone(edit rng, people, not is_male, 35),
         someone(edit rng, people, not is_male, 10),
-      ].filter_map(spouse => spouse),
+      ].filter_map(spouse => unless_parent(spouse, father, mother)),
       birth_month,
       born: date(edit rng, birth_month),
       rank: if rng.below(2) == 0 { elders + 1 } else { none },
@@ -89,7 +94,9 @@ fn intermarried(seed: u64, size: Int) -> List<Invented> {
       mother,
       adoptive_father: one_of_two(edit rng, elders_start, 15),
       adoptive_mother: one_of_two(edit rng, elders_start + 2, 10),
-      spouses: [one_of_two(edit rng, spouses_start, 40)].filter_map(spouse => spouse),
+      spouses: [one_of_two(edit rng, spouses_start, 40)].filter_map(
+        spouse => unless_parent(spouse, father, mother)
+      ),
       birth_month,
       born: date(edit rng, birth_month),
       rank: if rng.below(2) == 0 { elders + 1 } else { none },
