@@ -211,6 +211,33 @@ test "an heir can be given to a man who is long dead" with scenarios {
   })
 }
 
+test "a daughter doesn't call her father 丈夫, whichever record has the marriage" with scenarios {
+  message = "甲 #2 can't be married to their parent 陈父 #1"
+  with_book(() => {
+    expect_clan_refused(["1,陈父,M,1,1875,,,,,,2", "2,甲,F,2,1905,,1,,,,"], "2: {message}")
+    expect_clan_refused(["1,陈父,M,1,1875,,,,,,", "2,甲,F,2,1905,,1,,,,1"], "3: {message}")
+  })
+}
+
+test "an adopted daughter can marry a son of the house" with scenarios {
+  with_book(() => {
+    write_file("house", clan_file([
+      "1,陈父,M,1,1875,,,,,,",
+      "2,甲,F,2,1907,,,,1,,3",
+      "3,乙,M,2,1905,,1,,,,",
+    ]))
+    expect run_command("term house terms 2 3") == printed([
+      "甲 #2 → 乙 #3",
+      "  birth line: 丈夫, same generation",
+      "    husband 乙 #3",
+      "  adoptive line: 丈夫, same generation",
+      "    husband 乙 #3",
+      "  adoptive line: 兄, same generation",
+      "    adoptive brother 乙 #3 (older than 甲 #2)",
+    ])
+  })
+}
+
 // The younger son has the earlier record.
 const two_sons: List<Str> = [
   "1,父,M,1,,,,,,,", "2,次,M,2,,2,1,,,,", "3,长,M,2,,1,1,,,,", "4,客,M,1,,,,,,,",
