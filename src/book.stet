@@ -5,11 +5,13 @@ import ./birth { Birth, BirthDate, Rank, Sex }
 import ./clan { Clan, Id, Line, Parents, Person, are_marriages_mutual, has_real_parents }
 import ./records { Record, RecordNumber }
 import ./sheet { Mistake }
+import ./tree { Hop, is_recorded }
 
 // A person has the same position in `records` and in `clan.people`.
 pub type Book { pub readonly records: List<Record>, pub readonly clan: Clan }
   claim is_transcript(@records, @clan.people)
   claim every child in @records { has_possible_date(@records, child) }
+  claim every child in @records { has_possible_marriages(@records, child) }
 
 // Whether the people have all that the records say of births, parents and marriages, and no more.
 pub spec fn is_transcript(all: [Record], people: [Person]) -> Bool {
@@ -72,6 +74,19 @@ pub proof fn parents_are_born_first(book: Book, child: Id, parent: Id) {
       and book.clan.people[parent].birth.date is some(parent_date) {
     parent_date.is_surely_before(date)
   }
+}
+
+spec fn has_possible_marriages(all: [Record], child: Record) -> Bool {
+  every parent in all {
+    not (is_born_to(child, parent) and are_married(child, parent))
+  }
+}
+
+// No path in either line can name a person's birth parent or child as their husband or wife.
+pub proof fn spouses_are_not_parent_and_child(book: Book, line: Line, hop: Hop) {
+  require hop.link is :spouse and is_recorded(book.clan, line, hop)
+  claim not is_recorded(book.clan, :birth, Hop { ..hop, link: :parent })
+  claim not is_recorded(book.clan, :birth, Hop { ..hop, link: :child })
 }
 
 pub fn Book.parse(text: Str) -> Book {

@@ -164,3 +164,29 @@ test "nothing is checked across a parent who has no date" {
   expect complaint(["1,祖,M,1,1900,,,,,,", "2,父,M,2,,,1,,,,", "3,子,M,3,1800,,2,,,,"])
     == "accepted"
 }
+
+// Each person in turn lists each of the others, of whatever sex and however they're related.
+test "a marriage is refused just if it's to a birth parent, on a line that lists it" (
+  shape: Shape,
+  seed: u64,
+) {
+  var rng = random.new(seed)
+  sound = invent(shape, seed, 8)
+  lines = shuffled_lines(edit rng, sound.size)
+  for lister in 0..sound.size {
+    for listed in 0..sound.size {
+      if listed == lister { continue }
+      var people = copy sound, complaints = List<Text>()
+      people[lister].spouses.push(listed)
+      for (child, parent) in [(lister, listed), (listed, lister)] {
+        if people[child].father != parent and people[child].mother != parent { continue }
+        complaints.push(
+          "{lines[lister]}: {child} #{lines[child]} can't be married to their parent "
+            + "{parent} #{lines[parent]}"
+        )
+      }
+
+      expect_any_of(complaints, file_of(people, lines))
+    }
+  }
+}
