@@ -23,8 +23,6 @@
   him, give him as `adoptive_father` too.
 - **Should birth order be inferred through a third person?** Here it isn't. A sister born in 1905
   calls an undated first son 兄弟, even if the second son was born in 1900.
-- **Should records that can't be true be refused?** A marriage to one's own child is accepted, and
-  so is one to someone of the same sex.
 
 ## Rules that must always hold
 1. Renumbering the records never changes a term.
@@ -37,6 +35,10 @@
 6. The comparison misses no label that the table contradicts, and shows the path behind each one.
 7. Two people who are linked in a line get a path in it, and no closest path that has a term is
    missed.
+8. No term is ever given from a clan that has any of these:
+   - a year that isn't written with three or four digits, or isn't from 1 to 9998
+   - a child whose year isn't 10 to 100 years after that of a birth father or birth mother
+   - a marriage between a person and their birth father or birth mother
 
 ## Other rules
 - Birth order comes from the two people's own records. It isn't inferred through a third person,

@@ -58,6 +58,9 @@ checked, since an heir may be given to a man who is long dead, and nothing is ch
 with no date. **A wrong date within these limits can't be caught,** and may give a wrong elder or
 younger.
 
+A marriage to one's birth father or birth mother is refused, whichever record lists it. Any other
+two people may marry, such as an adopted daughter and a son of the house.
+
 The table has the columns `path` and `term`, and the first row that fits is used.
 
     father > elder brother,伯父

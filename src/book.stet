@@ -82,7 +82,7 @@ spec fn has_possible_marriages(all: [Record], child: Record) -> Bool {
   }
 }
 
-// No path in either line can name a person's birth parent or child as their husband or wife.
+// No step to a husband or a wife, in either line, is between a birth parent and their child.
 pub proof fn spouses_are_not_parent_and_child(book: Book, line: Line, hop: Hop) {
   require hop.link is :spouse and is_recorded(book.clan, line, hop)
   claim not is_recorded(book.clan, :birth, Hop { ..hop, link: :parent })
@@ -95,6 +95,7 @@ pub fn Book.parse(text: Str) -> Book {
   all = records.parse(text)
   linked = link(all)
   check_dates(all, linked.people)
+  check_marriages(all, linked.people)
   book = Book { clan: linked, records: all }
   for line in Line.all { book.check_ancestry(line) }
   book.check_ranks()
@@ -236,6 +237,20 @@ fn check_age(parent: Record, child: Record) {
     "{child.label()}, born in {year}, must be born {min_parent_age} to {max_parent_age} years "
       + "after their parent {parent.label()}, born in {parent_year}",
   )
+}
+
+fn check_marriages(all: [Record], people: [Person]) {
+  proved require is_transcript(all, people)
+  claim succeeds == every child in all { has_possible_marriages(all, child) }
+
+  for id, person in people {
+    for parent_id in person.born_to.list() {
+      if not person.spouses.has(parent_id) { continue }
+      (child, parent) = (all[id], all[parent_id])
+      message = "{child.label()} can't be married to their parent {parent.label()}"
+      fail mistake(if child.spouses.has(parent.number) { child } else { parent }, message)
+    }
+  }
 }
 
 fn Book.check_ancestry(self, line: Line) {
