@@ -58,3 +58,22 @@ make_clan 'for (n = 0; n < 600; n += 10) {
   }'
 timeout 60 "$PROGRAM" compare clan.csv long.csv > out
 tail -n 1 out | grep -q '^359400 compared'
+
+# Each man's father was 10 when he was born, and his mother was 100.
+echo "200,000 people with dates and marriages, and then a mistake on the last line"
+make_clan 'for (n = 0; n < 200000; n += 2) {
+    generation = n % 1000 / 2
+    parents = generation > 0 ? (n - 2) "," (n - 1) : ","
+    print n ",p" n ",M,1," (1000 + 10 * generation) ",," parents ",,," (n + 1)
+    print (n + 1) ",p" (n + 1) ",F,1," (910 + 10 * generation) ",,,,,,"
+  }'
+timeout 60 "$PROGRAM" term clan.csv "$terms" 199998 199997 > out
+grep -q 'both lines: 母亲,' out
+for last_row in 200000,p,F,1,9999,,,,,, 200000,p,F,1,1009,,0,,,, 200000,p,F,1,,,0,,,,0; do
+  { cat clan.csv; echo "$last_row"; } > bad.csv
+  status=0
+  timeout 60 "$PROGRAM" compare bad.csv "$terms" --from 2 > out 2> error || status=$?
+  test "$status" = 2
+  test ! -s out
+  grep -q '^kinship: bad.csv:200002: ' error
+done
