@@ -4,25 +4,8 @@
 - **The editors' function, table and clan weren't supplied.** legacy/kinship.py is written from the
   spec's description of it, and the table and the clan in book/ are invented. The editors should
   read the table, since usage differs by region.
-- **Does an adopted child leave the birth family?** Here both answers are given. In the birth line
-  nobody is adopted, and in the adoptive line the adoptive parents take the place of both birth
-  parents. A record has room for one adoption, so an heir adopted twice shows only one.
-- **Are sons and daughters ranked together?** Here they're ranked apart, as in 长子 and 长女, so
-  only dates can say whether a sister is older than her brother.
-- **Which term is right for someone who is related in two ways?** Here it's the closest tie by
-  descent, and also a tie by marriage that's at least as close. Equal ties are all given, apart
-  from long ones with no term.
 - **Should one row cover distant kin, as 族兄 and 族叔 do?** Here each row is one exact path, so a
   distant relative gets a path and a generation but no term until the editors add the row.
-- **Should `compare` list more than corrections?** A label for a pair with no term is only counted,
-  unless `--all` is given, even if it calls a stranger 祖父 or guesses 弟 for an unknown order. In
-  book/ that's 566 pairs of 1,560. And a label that's right in one line is confirmed if the other
-  has no term, as 父亲 is for the birth father of a son who was adopted out of the family.
-- **Should an adoption by one parent keep the other?** Here it doesn't, so a son whose record gives
-  only his father's first wife as `adoptive_mother` has no father in the adoptive line. To keep
-  him, give him as `adoptive_father` too.
-- **Should birth order be inferred through a third person?** Here it isn't. A sister born in 1905
-  calls an undated first son 兄弟, even if the second son was born in 1900.
 
 ## Rules that must always hold
 1. Renumbering the records never changes a term.
@@ -43,6 +26,8 @@
 ## Other rules
 - Birth order comes from the two people's own records. It isn't inferred through a third person,
   or from their fathers' order.
+- Sons and daughters are ranked apart, so only dates order a sister and a brother.
+- A record has room for one adoption, so an heir adopted twice shows only one.
 - A rank stays with the birth father, so only dates order an adopted child among the new siblings.
 - Two parents count as married only if `spouses` says so. Otherwise they're related through their
   child, as in `son > mother`.
@@ -52,9 +37,9 @@
 - Within a line, paths with terms come first, and then the shortest. `compare` follows the order
   of the clan's rows. If both lines have the same paths, they're printed once, as "both lines".
 - A path with no term is shown with the words of the row that would name it.
-- A clan is refused, at its first mistake, for a repeated or missing record number, a parent of the
-  wrong sex, someone who is their own spouse or ancestor, or a father's sons or daughters whose
-  ranks repeat or contradict their dates.
+- A clan is also refused for a repeated or missing record number, a parent of the wrong sex, someone
+  who is their own spouse or ancestor, or a father's sons or daughters whose ranks repeat or
+  contradict their dates. Only one mistake is reported, whoever is being looked up.
 - A table is refused for a row that an earlier one hides, an order or an adoption on a step that
   can't have one, or `father > son` in place of `brother`.
 - Any month may have days 1 to 31, so that lunar dates can be written. There's no leap month, so

@@ -30,7 +30,8 @@ one speaker, and `--all` lists the other pairs too.
     39 compared: 10 confirmed, 18 corrected, 11 not in the table
 
 A label is *corrected* if the table gives any other term in either line, and *not in the table* if
-it gives no term at all. Every pair of 1,000 people takes about 2 seconds.
+it gives no term at all. So a label that's right in one line is *confirmed* if the other has no term.
+Every pair of 1,000 people takes about 2 seconds.
 
 The exit code is 0 even if there are corrections. It's 2 for a mistake in a file or an argument,
 and 1 if the older function fails or the output can't be written.
@@ -48,6 +49,9 @@ spaces and invisible marks around a cell, including full-width ones.
 | father, mother | The birth parents' numbers, or blank |
 | adoptive_father, adoptive_mother | If either is given, these replace both parents in the adoptive line |
 | spouses | Numbers with spaces between. A marriage needs to be on only one of the two records |
+
+An adoption by one parent replaces both. So when a son is adopted by his father's other wife, give
+the birth father as `adoptive_father` too, or he'll have no father in the adoptive line.
 
 A year is written with three or four digits, and is from 1 to 9998. So the year 38 is `038` or
 `0038`, and `9999` and `02-03-15` are refused.
