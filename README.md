@@ -93,6 +93,10 @@ finishes: nothing proves that the program won't crash or run out of time or memo
 Proved:
 - **The clan is what the records say.** It has each sex, date, rank, parent and marriage in them,
   and no others. A marriage counts on both sides, and a rank is counted under the birth father.
+- **A term only comes from a clan whose dates and marriages pass these checks:** each year is from 1
+  to 9998, a dated child is 10 to 100 years after each dated birth parent, and nobody is married to
+  a birth parent. The last two checks refuse no other clan. That a year has to be written with three
+  or four digits is only tested, on every string of up to five digits.
 - **Each path is real, keeps to its line, and is one of the closest,** as "Which path" has it. In
   the birth line no step is adoptive, and in the adoptive line an adopted person's only parents are
   the adoptive ones.
@@ -121,7 +125,8 @@ Only tested, on generated clans:
 - Of the ties that may be dropped, just one of each kind is given at each distance.
 - An adoption doesn't change which of the long ties is shown in the birth line.
 - A clan is refused for its ranks just if they repeat or contradict its dates, and the sound clans
-  are accepted. The proofs say nothing about which files are refused.
+  are accepted. Nothing proves that a sound file gets past all of the checks.
+- A refusal for a parent's date or for a marriage gives the right line, and names both people.
 - A path, written as a row of the table, is accepted and names that path.
 - Extra columns, and spaces around cells, change nothing that's read.
 
