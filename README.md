@@ -30,8 +30,8 @@ one speaker, and `--all` lists the other pairs too.
     39 compared: 10 confirmed, 18 corrected, 11 not in the table
 
 A label is *corrected* if the table gives any other term in either line, and *not in the table* if
-it gives no term at all. So a label that's right in one line is *confirmed* if the other has no term.
-Every pair of 1,000 people takes about 2 seconds.
+it gives no term at all. So a label that's right in one line is *confirmed* if the other has no
+term. Every pair of 1,000 people takes about 2 seconds.
 
 The exit code is 0 even if there are corrections. It's 2 for a mistake in a file or an argument,
 and 1 if the older function fails or the output can't be written.
@@ -57,10 +57,10 @@ A year is written with three or four digits, and is from 1 to 9998. So the year 
 `0038`, and `9999` and `02-03-15` are refused.
 
 If a person and their birth father or birth mother both have a date, the child's year must be 10 to
-100 years after that parent's, with both ends included. Only the years count. Adoptive parents aren't
-checked, since an heir may be given to a man who is long dead, and nothing is checked across a parent
-with no date. **A wrong date within these limits can't be caught,** and may give a wrong elder or
-younger.
+100 years after that parent's, with both ends included. Only the years count. Adoptive parents
+aren't checked, since an heir may be given to a man who is long dead, and nothing is checked across
+a parent with no date. **A wrong date within these limits can't be caught,** and may give a wrong
+elder or younger.
 
 A marriage to one's birth father or birth mother is refused, whichever record lists it. Any other
 two people may marry, such as an adopted daughter and a son of the house.
