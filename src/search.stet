@@ -121,7 +121,7 @@ pub fn Search.new(tree: Tree, start: Id, ties: Ties) -> Search {
   while next < search.trails.size {
     // Once `next` reaches the end, these two say that the search is finished.
     invariant covers(tree, ties, search.trails, start, [])
-    invariant search.has_extended(next)
+    invariant search.has_extended(next)  // Each kept trail before `next` has been extended.
 
     // So no trail by marriage is kept before a shorter one to the same person has been offered.
     invariant is_breadth_first(search.trails, next)
