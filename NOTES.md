@@ -4,8 +4,9 @@
 - **The editors' function, table and clan weren't supplied.** legacy/kinship.py is written from the
   spec's description of it, and the table and the clan in book/ are invented. The editors should
   read the table, since usage differs by region.
-- **Should one row cover distant kin, as 族兄 and 族叔 do?** Here each row is one exact path, so a
-  distant relative gets a path and a generation but no term until the editors add the row.
+- **What should a father's wife be called, if she isn't recorded as the speaker's mother?** The
+  records can't tell 嫡母, 继母 and 庶母 apart, so book/terms.csv says 父之妻. An earlier ancestor's wife
+  is called as his son's mother is, such as 祖母.
 
 ## Rules that must always hold
 1. Renumbering the records never changes a term.
@@ -22,6 +23,10 @@
    - a year that isn't written with three or four digits, or isn't from 1 to 9998
    - a child whose year isn't 10 to 100 years after that of a birth father or birth mother
    - a marriage between a person and their birth father or birth mother
+9. A general row gives its term only to a path that has its steps and is at its distance.
+10. Adding general rows, anywhere in a table, never changes or removes a term that an exact row gave.
+11. A table with no `+` and no `distance` column gives the answers that it gave before there were
+    general rows.
 
 ## Other rules
 - Birth order comes from the two people's own records. It isn't inferred through a third person,
@@ -33,15 +38,21 @@
   child, as in `son > mother`.
 - Of the tied paths that have more than six links and start no row of the table, one by descent and
   one by marriage is shown for each generation distance. Which one may depend on the order of the
-  clan's rows, but none has a term.
+  clan's rows, but none has a term. A path starts a general row if it starts any spelling of it,
+  whatever the row's distance.
 - Within a line, paths with terms come first, and then the shortest. `compare` follows the order
   of the clan's rows. If both lines have the same paths, they're printed once, as "both lines".
 - A path with no term is shown with the words of the row that would name it.
 - A clan is also refused for a repeated or missing record number, a parent of the wrong sex, someone
   who is their own spouse or ancestor, or a father's sons or daughters whose ranks repeat or
   contradict their dates. Only one mistake is reported, whoever is being looked up.
-- A table is refused for a row that an earlier one hides, an order or an adoption on a step that
-  can't have one, or `father > son` in place of `brother`.
+- A table is refused for an exact row that an earlier exact row hides, an order or an adoption on a
+  step that can't have one, or `father > son` in place of `brother`.
+- Whether one general row hides another goes by their distances as they're written. So
+  `mother > father+` at `2+ above` doesn't hide the same at `1+ above`, though they fit the same paths.
+- The N of a distance is written in the digits 0 to 9, and may have leading zeros.
+- In book/terms.csv a wife calls her husband's male line as he does, except where she has a term of
+  her own: for his father, his brothers and their wives.
 - Any month may have days 1 to 31, so that lunar dates can be written. There's no leap month, so
   give just the year for a birth in one.
 - A name that several people share has to be given as a number, and a person can't be looked up
