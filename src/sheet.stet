@@ -4,13 +4,14 @@ import unicode
 
 pub data Mistake { line: Int, message: Text }
 
-// Returns each row with its line. Columns that T doesn't have are ignored.
-pub fn rows<T: csv.Csv + Owned>(text: Str) -> List<(Int, T)> {
+// Returns each row with its line. Columns that T doesn't have are ignored. An `optional` column
+// that isn't there is read as blank.
+pub fn rows<T: csv.Csv + Owned>(text: Str, optional: [Str] = []) -> List<(Int, T)> {
   columns = csv.column_names<T>()
   var rows = List<(Int, T)>(), reader = csv.reader(text, ',')
   {
     headings = next_cells(edit reader) else []
-    positions = columns.map(column => position_of(column, headings))
+    positions = columns.map(column => position_of(column, headings, optional.has(column)))
     while next_cells(edit reader) is some(cells) {
       if cells.size != headings.size {
         fail Mistake { line: reader.line, message: "{csv.ErrorKind.wrong_cell_count.message()}" }
@@ -18,7 +19,9 @@ pub fn rows<T: csv.Csv + Owned>(text: Str) -> List<(Int, T)> {
 
       // A spreadsheet writes a blank row as a line of commas.
       if cells.all(cell => cell.is_empty()) { continue }
-      row = decode<T>(columns, positions.map(at => cells[at])) catch csv.RecordError(error) {
+      wanted: List<Text> =
+        positions.map(position => if position is some(at) { cells[at] } else { "" })
+      row = decode<T>(columns, wanted) catch csv.RecordError(error) {
         fail Mistake { line: reader.line, message: "{error.column} {error.message}" }
       }
 
@@ -31,12 +34,17 @@ pub fn rows<T: csv.Csv + Owned>(text: Str) -> List<(Int, T)> {
   rows
 }
 
-fn position_of(column: Text, headings: [Text]) -> Size {
+fn position_of(column: Text, headings: [Text], is_optional: Bool) -> Size? {
   if headings.count(heading => heading == column) > 1 {
     fail Mistake { line: 1, message: "two columns have the same name" }
   }
 
-  headings.find(column) else fail Mistake { line: 1, message: "there's no column named {column}" }
+  position = headings.find(column)
+  if position is none and not is_optional {
+    fail Mistake { line: 1, message: "there's no column named {column}" }
+  }
+
+  position
 }
 
 fn next_cells(edit reader: csv.Reader) -> List<Text>? {

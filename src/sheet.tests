@@ -55,3 +55,10 @@ test "a column that's read can't be there twice" {
     message: "two columns have the same name",
   }
 }
+
+test "nor can one that may be left out" {
+  expect Terms.parse("path,term,distance,distance\nfather,父,,same") fails Mistake {
+    line: 1,
+    message: "two columns have the same name",
+  }
+}

@@ -2,6 +2,7 @@
 import csv
 import unicode
 import ./birth { Seniority }
+import ./distance { Distance }
 import ./sheet { Mistake }
 import ./steps { Kin, Step }
 
@@ -55,21 +56,34 @@ fn Pattern.accepts(self, kin: Kin, is_adoptive: Bool, order: Seniority?) -> Bool
     and (@seniority is none or @seniority == order)
 }
 
-data Row { path: Text, term: Text }
+data Row { path: Text, term: Text, distance: Text? }
 
 Row is csv.Csv
 
 // Refuses a row that could never be used, since that's surely not what the editors meant.
 pub fn Terms.parse(text: Str) -> Terms {
   var entries = List<Entry>()
-  for (line, row) in sheet.rows<Row>(text) {
+  for (line, row) in sheet.rows<Row>(text, optional: ["distance"]) {
     if row.term.is_empty() { fail Mistake { line, message: "the term is missing" } }
     path = row.path.split('>').map(step => parse_pattern(step) else fail Mistake {
       line,
       message: "\"{unicode.trim(step)}\" isn't a step such as wife, elder brother or adoptive son",
     })
 
+    distance = row.distance.map(cell => Distance.parse(cell) else fail Mistake {
+      line,
+      message: "distance must be same, or like 2 above, 1 below or 5+ above, with a number from 1 "
+        + "to 999",
+    })
+
     if why_impossible(path) is some(message) { fail Mistake { line, message } }
+    if distance is some(wanted) and not wanted.includes(rise(path)) {
+      fail Mistake {
+        line,
+        message: "these steps never end at that distance, so change one of the two",
+      }
+    }
+
     if entries.first_where(entry => entry.hides(path)) is some(earlier) {
       fail Mistake { line, message: "this row is never used, since line {earlier.line} covers it" }
     }
@@ -93,6 +107,8 @@ fn parse_pattern(text: Str) -> Pattern? {
     else => none
   }
 }
+
+fn rise(path: [Pattern]) -> Int { path.sum(pattern => pattern.kin.rise) }
 
 fn why_impossible(path: [Pattern]) -> Str? {
   // This counts the generations that the path has gone up, and not yet come back down.

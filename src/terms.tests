@@ -1,4 +1,8 @@
-fn table_of(rows: [Str]) -> Terms { Terms.parse("path,term\n" + rows.join("\n")) }
+// The table has a distance column if its first row has three cells.
+fn table_of(rows: [Str]) -> Terms {
+  headings = if rows[0].count(",") == 2 { "path,term,distance" } else { "path,term" }
+  Terms.parse("{headings}\n{rows.join("\n")}")
+}
 
 fn step(kin: Kin, order: Seniority? = none, is_adoptive: Bool = false) -> Step {
   Step { kin, is_adoptive, person: 0, peer: none, seniority: order }
@@ -52,3 +56,17 @@ test "a row that an earlier one hides is refused" {
   expect complaint(["brother,甲", "{each("brother", "elder brother", "adoptive brother")},乙"])
     == "3: this row is never used, since line 2 covers it"
 }
+
+test "an exact row may give its distance, or leave it blank" {
+  terms = table_of(["father > father,祖父,{each("", "2 above", "1+ above", "2+ above")}"])
+  expect terms.term_for([step(:father), step(:father)]) == "祖父"
+  expect terms.term_for([step(:father), step(:father), step(:father)]) is none
+}
+
+test "an exact row is refused at any other distance" {
+  expect complaint(["father,甲,{each("same", "2 above", "2+ above", "1 below", "1+ below")}"])
+    == "2: these steps never end at that distance, so change one of the two"
+}
+
+expect complaint(["father,甲,1 up"])
+  == "2: distance must be same, or like 2 above, 1 below or 5+ above, with a number from 1 to 999"

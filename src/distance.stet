@@ -1,0 +1,30 @@
+// Where a row of the table puts the relative, in generations from the speaker.
+import unicode
+
+const max_generations = 999
+
+// `nearest` is positive above the speaker, and negative below.
+pub data Distance { nearest: Int, or_more: Bool }
+  where -max_generations <= nearest <= max_generations and not (or_more and nearest == 0)
+
+// Reads "same", "N above", "N below", "N+ above" or "N+ below".
+pub fn Distance.parse(text: Str) -> Distance? {
+  words = unicode.words(text)
+  if words is ["same"] { return Distance { nearest: 0, or_more: false } }
+
+  [amount, direction] = words else return none
+  count = try amount.trim_suffix("+").parse_digits(10)
+  if count < 1 or count > max_generations { return none }
+
+  or_more = amount.ends_with("+")
+  match direction {
+    "above" => Distance { nearest: count, or_more }
+    "below" => Distance { nearest: -count, or_more }
+    else => none
+  }
+}
+
+pub fn Distance.includes(self, generations: Int) -> Bool {
+  if not @or_more { return generations == @nearest }
+  if @nearest > 0 { generations >= @nearest } else { generations <= @nearest }
+}
