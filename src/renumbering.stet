@@ -9,7 +9,7 @@ import ./records { Record, RecordNumber }
 import ./routes { gives_way, height, is_closest, is_descent, is_route, is_through_mother, mothers }
 import ./steps { Step, describes, latest_below }
 import ./terms { Terms, fits, is_term_for }
-import ./ties { Ties, begins, spare_route_fits_no_row }
+import ./ties { Ties, spare_route_fits_no_row }
 import ./tree { Hop, Tree, is_recorded }
 
 // A lookup in one book.

@@ -12,7 +12,7 @@ import ./routes {
   is_through_mother, mothers,
 }
 import ./steps { kin_by }
-import ./ties { Ties, begins }
+import ./ties { Ties }
 import ./tree { Hop, Link, Tree, is_recorded }
 
 table Phase {
@@ -29,7 +29,7 @@ table phase_after(phase: Phase, link: Link) -> Phase {
 }
 
 // A route from the start. `last` has the position of the trail that it extends, and its last hop.
-// `outline` has the position of an outline that the route follows, if there is one.
+// `stems` has the positions of the stems that the route takes, which say what rows it begins.
 data Trail {
   last: (Size, Hop)?,
   end: Id,
@@ -37,13 +37,13 @@ data Trail {
   hop_count: Int,
   mother_count: Int,
   generations: Int,
-  outline: Size?,
+  stems: List<Size>,
   route: ProofOnly<List<Hop>>,
 }
 
 fn Trail.cost(self) -> (Int, Int) { (@hop_count, @mother_count) }
 
-fn Trail.is_spare(self, ties: Ties) -> Bool { @hop_count > ties.limit and @outline is none }
+fn Trail.is_spare(self, ties: Ties) -> Bool { @hop_count > ties.limit and @stems.is_empty() }
 
 // Whether the trail adds one hop to an earlier trail, or else has none.
 spec fn follows(trails: [Trail], at: Int, trail: Trail) -> Bool {
@@ -112,7 +112,7 @@ pub fn Search.new(tree: Tree, start: Id, ties: Ties) -> Search {
     hop_count: 0,
     mother_count: 0,
     generations: 0,
-    outline: if ties.outlines.is_empty() { none } else { 0 },
+    stems: ties.first_stems(),
     route: proof_only([]),
   })
 
@@ -162,15 +162,7 @@ fn extended(tree: Tree, ties: Ties, trail: Trail, position: Size, hop: Hop) -> T
     hop_count: trail.hop_count + 1,
     mother_count: trail.mother_count + if joins_mother_and_child(tree, hop) { 1 } else { 0 },
     generations: trail.generations + hop.link.rise,
-    outline: if trail.outline is some(followed) {
-      ties.continuing(
-        followed,
-        trail.hop_count,
-        kin_by(hop.link, tree.clan.people[hop.to].birth.sex),
-      )
-    } else {
-      none
-    },
+    stems: ties.continuing(trail.stems, kin_by(hop.link, tree.clan.people[hop.to].birth.sex)),
     route: proof_only(trail.route + [hop]),
   }
 }

@@ -8,65 +8,121 @@ import ./tree { Hop }
 // Ties are all given up to this many hops, which reaches a second cousin.
 pub const usual_limit = 6
 
-// An outline is a row of the table with one step for each hop, so `brother` is `father > son`.
-// Those of no more than `limit` hops are left out.
-pub type Ties { pub readonly limit: Size, pub readonly outlines: List<List<Kin>> }
+// An outline is a row of the table with one leg for each hop, so `brother` is `father > son`.
+data Leg { kin: Kin }
 
-spec fn outline_of(path: [Pattern]) -> [Kin] {
+// The first legs of one or more outlines. `last` has the position of the stem that it extends, and
+// its last leg. `next` has the positions of the stems that extend it.
+data Stem { last: (Size, Leg)?, next: List<Size>, legs: ProofOnly<List<Leg>> }
+
+// `stems` is a trie of the outlines, apart from those of no more than `limit` hops. Its first stem
+// has no legs.
+pub type Ties { pub readonly limit: Size, stems: List<Stem> }
+  claim is_trie(@stems)
+
+spec fn is_trie(stems: [Stem]) -> Bool {
+  stems.size > 0 and every at, stem in stems {
+    (every later in stem.next {
+      later < stems.size and stems[later].last is some((earlier, _)) and earlier == at
+    })
+      and if stem.last is some((earlier, leg)) {
+        earlier < at and stems[earlier].next.has(at) and stem.legs == stems[earlier].legs + [leg]
+      } else {
+        at == 0 and stem.legs.size == 0
+      }
+  }
+}
+
+spec fn outline_of(path: [Pattern]) -> [Leg] {
   last = path.last() else return []
   outline_of(path[..path.size - 1]) + match last.kin {
-    :brother => [Kin.father, Kin.son]
-    :sister => [Kin.father, Kin.daughter]
-    else => [last.kin]
+    :brother => [Leg { kin: :father }, Leg { kin: :son }]
+    :sister => [Leg { kin: :father }, Leg { kin: :daughter }]
+    else => [Leg { kin: last.kin }]
   }
 }
 
 pub spec fn Ties.is_for(self, terms: Terms) -> Bool {
   every entry in terms.entries {
     outline_of(entry.path).size <= @limit
-      or any outline in @outlines { outline == outline_of(entry.path) }
+      or any stem in @stems { stem.legs == outline_of(entry.path) }
   }
 }
 
 pub fn Ties.new(terms: Terms, limit: Size) -> Ties {
   claim result.limit == limit and result.is_for(terms)
 
-  outlines = terms.entries.map(entry => outline(entry.path))
-  Ties { limit, outlines: outlines.filter(each => each.size > limit) }
+  var stems: List<Stem> = [Stem { last: none, next: [], legs: proof_only([]) }]
+  for entry in terms.entries {
+    legs = outline(entry.path)
+    if legs.size > limit { add_outline(edit stems, legs) }
+  }
+
+  Ties { limit, stems }
 }
 
-fn outline(path: [Pattern]) -> List<Kin> {
+fn outline(path: [Pattern]) -> List<Leg> {
   claim result == outline_of(path)
 
-  var hops = List<Kin>()
+  var legs = List<Leg>()
   for pattern in path {
     match pattern.kin {
-      :brother => hops.extend([:father, :son])
-      :sister => hops.extend([:father, :daughter])
-      else => hops.push(pattern.kin)
+      :brother => legs.extend([Leg { kin: :father }, Leg { kin: :son }])
+      :sister => legs.extend([Leg { kin: :father }, Leg { kin: :daughter }])
+      else => legs.push(Leg { kin: pattern.kin })
     }
   }
 
-  hops
+  legs
 }
 
-// Whether the route follows the outline, as far as the route goes.
-pub spec fn begins(clan: Clan, outline: [Kin], route: [Hop]) -> Bool {
-  route.size <= outline.size and every at, hop in route {
-    names_kin(outline[at], hop.link, is_male(clan, hop.to), false)
+fn add_outline(edit stems: List<Stem>, legs: [Leg]) {
+  var at: Size = 0
+  for leg in legs {
+    if stems[at].next.first_where(later => stems[later].last == (at, leg)) is some(existing) {
+      at = existing
+    } else {
+      added = stems.size
+      stems.push(Stem { last: (at, leg), next: [], legs: proof_only(stems[at].legs + [leg]) })
+      stems[at].next.push(added)
+      at = added
+    }
   }
+}
+
+// Whether the route takes each of the legs in turn, and goes no further.
+spec fn takes(clan: Clan, route: [Hop], legs: [Leg]) -> Bool {
+  hop = route.last() else return legs.size == 0
+  leg = legs.last() else return false
+  names_kin(leg.kin, hop.link, is_male(clan, hop.to), false)
+    and takes(clan, route[..route.size - 1], legs[..legs.size - 1])
 }
 
 // Whether the route is long, and neither it nor any route that continues it can have a term. One
 // such route may stand for all that tie with it at its distance.
 pub spec fn Ties.is_spare(self, clan: Clan, route: [Hop]) -> Bool {
-  route.size > @limit and every outline in @outlines { not begins(clan, outline, route) }
+  route.size > @limit and every stem in @stems { not takes(clan, route, stem.legs) }
 }
 
-// Finds an outline that has the first `done` hops of this one, and then `next`.
-pub fn Ties.continuing(self, position: Size, done: Size, next: Kin) -> Size? {
-  so_far = @outlines[position][..done]
-  @outlines.find_where(outline => outline.get(done) == next and outline.starts_with(so_far))
+// Whether these are the positions of just the stems that the route takes.
+pub spec fn Ties.are_stems_of(self, clan: Clan, route: [Hop], positions: [Size]) -> Bool {
+  (every at in positions { at < @stems.size })
+    and every at, stem in @stems { positions.has(at) == takes(clan, route, stem.legs) }
+}
+
+// The stems that a route with no hops takes.
+pub fn Ties.first_stems(self) -> List<Size> { [0] }
+
+// Given the stems that a route takes, returns those that it takes with one more hop, to this kin.
+pub fn Ties.continuing(self, positions: [Size], kin: Kin) -> List<Size> {
+  var found = List<Size>()
+  for at in positions {
+    for later in @stems[at].next {
+      if @stems[later].last is some((_, leg)) and leg.kin == kin { found.push(later) }
+    }
+  }
+
+  found
 }
 
 pub proof fn spare_route_fits_no_row(
@@ -85,7 +141,7 @@ pub proof fn spare_route_fits_no_row(
 proof fn route_follows_its_row(clan: Clan, route: [Hop], path: [Step], row: [Pattern]) {
   require describes(clan, route, path)
   require row.size == path.size and every at, pattern in row { pattern.kin == path[at].kin }
-  claim outline_of(row).size == route.size and begins(clan, outline_of(row), route)
+  claim outline_of(row).size == route.size and takes(clan, route, outline_of(row))
 
   if path.last() is some(step) {
     rest = route[..route.size - step.kin.hop_count]

@@ -7,18 +7,14 @@ spec fn phase_of(route: [Hop]) -> Phase {
   if route.last() is some(hop) and hop.link is :child { :falling } else { :rising }
 }
 
-// Whether the trail's phase, counts and outline are those of its route.
+// Whether the trail's phase, counts and stems are those of its route.
 spec fn is_measured(tree: Tree, ties: Ties, start: Id, trail: Trail) -> Bool {
   is_route(tree, start, trail.end, trail.route)
     and trail.phase == phase_of(trail.route)
     and trail.hop_count == trail.route.size
     and trail.mother_count == mothers(tree, trail.route)
     and trail.generations == height(trail.route)
-    and if trail.outline is some(at) {
-      at < ties.outlines.size and begins(tree.clan, ties.outlines[at], trail.route)
-    } else {
-      every outline in ties.outlines { not begins(tree.clan, outline, trail.route) }
-    }
+    and ties.are_stems_of(tree.clan, trail.route, trail.stems)
 }
 
 // Whether a search that has `kept` has no need of `route`, if the two end at the same person.
