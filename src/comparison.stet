@@ -20,13 +20,13 @@ pub data WrongLabelCount { expected: Int, returned: Int }
 pub fn judge(old_label: Str, answer: Answer) -> Verdict {
   spec found = answer.birth + answer.adoptive
   claim (result is :corrected)
-    == any relation in found { relation.term is some(term) and term != old_label }
+    == any relation in found { relation.term is some(term) and term.text != old_label }
   claim (result is :unchecked) == every relation in found { relation.term is none }
 
   terms = answer.birth.filter_map(relation => relation.term)
     + answer.adoptive.filter_map(relation => relation.term)
   if terms.is_empty() { return :unchecked }
-  if terms.all(term => term == old_label) { :confirmed } else { :corrected }
+  if terms.all(term => term.text == old_label) { :confirmed } else { :corrected }
 }
 
 fn old_record(record: Record) -> OldRecord {

@@ -3,12 +3,12 @@ import ./clan { Clan, Id, Line }
 import ./routes { is_closest, is_route, represents }
 import ./search { Search }
 import ./steps { Step, describes, has_recorded_order }
-import ./terms { Terms, is_term_for }
+import ./terms { Term, Terms, is_term_for }
 import ./ties { Ties, usual_limit }
 import ./tree { Hop, Tree }
 
 // One way that two people are related. It has no term if the table has no row for it.
-pub data Relation { route: List<Hop>, steps: List<Step>, term: Text? }
+pub data Relation { route: List<Hop>, steps: List<Step>, term: Term? }
 
 // A line's list is empty if the two aren't related in it.
 pub data Answer { birth: List<Relation>, adoptive: List<Relation> }
@@ -138,4 +138,6 @@ fn relations(search: Search, terms: Terms, relative: Id) -> List<Relation> {
 }
 
 // Those with terms come first, and then the shortest.
-fn Relation.position(self) -> (Bool, Int, Text) { (@term is none, @route.size, @term else "") }
+fn Relation.position(self) -> (Bool, Int, Text, Int) {
+  (@term is none, @route.size, @term?.text else "", @term?.general_line else 0)
+}

@@ -12,7 +12,7 @@ fn calls(speaker: Str, relative: Str, line: Line = :birth) -> Text {
   kinship = Kinship(book.clan, Terms.parse(terms_text))
   answer = kinship.viewpoint(from).answer(to)
   found = if line is :birth { answer.birth } else { answer.adoptive }
-  found.map(relation => relation.term else "?").join(" ")
+  found.map(relation => relation.term?.text else "?").join(" ")
 }
 
 test "an uncle is elder or younger by birth, whatever his record number" {
@@ -90,7 +90,7 @@ fn all_answers(
 // With these record numbers, a person's id is their position in the true order of birth.
 fn in_order(people: [Invented]) -> List<Int> { List.filled_by(people.size, at => at) }
 
-fn terms_of(found: [Relation]) -> List<Text?> { found.map(relation => relation.term) }
+fn terms_of(found: [Relation]) -> List<Term?> { found.map(relation => relation.term) }
 
 fn expect_same_when_renumbered(people: [Invented], terms: Terms, tie_limit: Size, seed: u64) {
   var numbers = in_order(people).map(at => at * 7 - 20), rng = random.new(seed)
@@ -145,7 +145,8 @@ test "a row that's written as a path is shown is accepted, and names that path" 
   people = invent(shape, seed, 14)
   for _, answer in all_answers(people, in_order(people), terms_up_to(limit, people)) {
     for relation in answer.birth + answer.adoptive {
-      expect relation.term == if relation.route.size <= limit { words(relation) } else { none }
+      expect relation.term?.text
+        == if relation.route.size <= limit { words(relation) } else { none }
     }
   }
 }

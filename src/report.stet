@@ -40,7 +40,8 @@ fn section(book: Book, title: Str, relations: [Relation]) -> Text {
 
   var text = ""
   for relation in relations {
-    text += line("  {title}: {term(relation)}, {distance(tree.generations(relation.route))}")
+    generations = distance(tree.generations(relation.route))
+    text += line("  {title}: {term(relation)}, {generations}{source(relation)}")
     text += line("    " + relation.steps.map(each => step(book, each)).join(" > "))
   }
 
@@ -49,7 +50,11 @@ fn section(book: Book, title: Str, relations: [Relation]) -> Text {
 
 // A missing term is shown with the row that the editors could add.
 fn term(relation: Relation) -> Text {
-  relation.term else "no term for \"{relation.steps.map(each => each.words()).join(" > ")}\""
+  relation.term?.text else "no term for \"{relation.steps.map(each => each.words()).join(" > ")}\""
+}
+
+fn source(relation: Relation) -> Text {
+  if relation.term?.general_line is some(number) { " (general row, line {number})" } else { "" }
 }
 
 fn distance(generations: Int) -> Text {

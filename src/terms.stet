@@ -6,48 +6,93 @@ import ./distance { Distance }
 import ./sheet { Mistake }
 import ./steps { Kin, Step }
 
-// One step of a row. If it doesn't ask for an order or for an adoption, it accepts any.
-pub data Pattern { kin: Kin, needs_adoption: Bool, seniority: Seniority? }
+// One step of a row. If it doesn't ask for an order or for an adoption, it accepts any. If it
+// repeats, as `father+` does, it stands for one step or more.
+pub data Pattern { kin: Kin, needs_adoption: Bool, seniority: Seniority?, repeats: Bool = false }
 
-pub data Entry { line: Int, path: List<Pattern>, term: Text }
+// Only a general row keeps its distance, since an exact row's steps settle that.
+pub data Entry { line: Int, path: List<Pattern>, term: Text, distance: Distance? }
 
+pub fn Entry.is_general(self) -> Bool { @distance is not none }
+
+// The exact rows come first, and then the general ones. Each kind is in the file's order.
 pub type Terms { pub readonly entries: List<Entry> }
 
-// In particular, a row that says elder or younger never fits a step whose order is unknown.
+// `general_line` is the line of the row that gave the term, if that's a general row.
+pub data Term { text: Text, general_line: Int? }
+
 pub spec fn fits(entry: Entry, path: [Step]) -> Bool {
-  entry.path.size == path.size and every at, pattern in entry.path {
-    pattern.kin == path[at].kin
-      and (path[at].is_adoptive or not pattern.needs_adoption)
-      and (pattern.seniority is none or pattern.seniority == path[at].seniority)
-  }
+  has_steps(path, entry.path)
+    and if entry.distance is some(distance) { distance.includes(path.sum(step => step.kin.rise)) }
 }
 
-// Whether `term` is that of the first row that fits, or is none because no row does.
-pub spec fn is_term_for(terms: Terms, path: [Step], term: Text?) -> Bool {
+// Whether the path has each of the row's steps in turn, and no others.
+pub spec fn has_steps(path: [Step], row: [Pattern]) -> Bool {
+  step = path.last() else return row.size == 0
+  pattern = row.last() else return false
+  before = path[..path.size - 1]
+  fits_step(pattern, step)
+    and (has_steps(before, row[..row.size - 1]) or (pattern.repeats and has_steps(before, row)))
+}
+
+// In particular, a row that says elder or younger never fits a step whose order is unknown.
+pub spec fn fits_step(pattern: Pattern, step: Step) -> Bool {
+  pattern.kin == step.kin
+    and (step.is_adoptive or not pattern.needs_adoption)
+    and (pattern.seniority is none or pattern.seniority == step.seniority)
+}
+
+// Whether `term` is that of the first entry that fits, or is none because no entry does.
+pub spec fn is_term_for(terms: Terms, path: [Step], term: Term?) -> Bool {
   given = term else return every entry in terms.entries { not fits(entry, path) }
   any at, entry in terms.entries {
-    entry.term == given
+    entry.term == given.text
+      and given.general_line == (if entry.is_general() { entry.line } else { none })
       and fits(entry, path)
       and every before in 0..at { not fits(terms.entries[before], path) }
   }
 }
 
-pub fn Terms.term_for(self, path: [Step]) -> Text? {
+pub fn Terms.term_for(self, path: [Step]) -> Term? {
   claim is_term_for(self, path, result)
 
-  at = try @entries.find_where(entry => entry.accepts(path))
-  @entries[at].term
+  generations = path.sum(step => step.kin.rise)
+  at = try @entries.find_where(entry => entry.accepts(path, generations))
+  entry = @entries[at]
+  Term { text: entry.term, general_line: if entry.is_general() { entry.line } else { none } }
 }
 
-fn Entry.accepts(self, path: [Step]) -> Bool {
-  claim result == fits(self, path)
-
-  if @path.size != path.size { return false }
-  for at, pattern in @path {
-    if not pattern.accepts(path[at].kin, path[at].is_adoptive, path[at].seniority) { return false }
+fn Entry.accepts(self, path: [Step], generations: Int) -> Bool {
+  could_fit = match @distance {
+    some(distance) => distance.includes(generations)
+    none => @path.size == path.size
   }
 
-  true
+  could_fit and spells_out(path, @path)
+}
+
+fn spells_out(path: [Step], row: [Pattern]) -> Bool {
+  claim result == has_steps(path, row)
+
+  var end = path.size
+  for at, pattern in reverse row {
+    // No other step repeats this kin, so this one takes all that the earlier ones leave over.
+    times = if pattern.repeats {
+      path[..end].count(step => step.kin == pattern.kin)
+        - row[..at].count(earlier => earlier.kin == pattern.kin)
+    } else {
+      1
+    }
+
+    if times < 1 or times > end { return false }
+    for step in path[end - times..end] {
+      if not pattern.accepts(step.kin, step.is_adoptive, step.seniority) { return false }
+    }
+
+    end -= times
+  }
+
+  end == 0
 }
 
 fn Pattern.accepts(self, kin: Kin, is_adoptive: Bool, order: Seniority?) -> Bool {
@@ -62,20 +107,54 @@ Row is csv.Csv
 
 // Refuses a row that could never be used, since that's surely not what the editors meant.
 pub fn Terms.parse(text: Str) -> Terms {
-  var entries = List<Entry>()
+  var exact = List<Entry>(), general = List<Entry>()
   for (line, row) in sheet.rows<Row>(text, optional: ["distance"]) {
-    if row.term.is_empty() { fail Mistake { line, message: "the term is missing" } }
-    path = row.path.split('>').map(step => parse_pattern(step) else fail Mistake {
-      line,
-      message: "\"{unicode.trim(step)}\" isn't a step such as wife, elder brother or adoptive son",
-    })
+    entry = entry_of(line, row)
+    edit rivals = if entry.is_general() { general } else { exact }
+    if not entry.is_general()
+        and rivals.first_where(rival => rival.hides(entry.path)) is some(earlier) {
+      fail Mistake { line, message: "this row is never used, since line {earlier.line} covers it" }
+    }
 
-    distance = row.distance.map(cell => Distance.parse(cell) else fail Mistake {
-      line,
-      message: "distance must be same, or like 2 above, 1 below or 5+ above, with a number from 1 "
-        + "to 999",
-    })
+    rivals.push(entry)
+  }
 
+  Terms { entries: exact + general }
+}
+
+fn entry_of(line: Int, row: Row) -> Entry {
+  if row.term.is_empty() { fail Mistake { line, message: "the term is missing" } }
+  path = row.path.split('>').map(step => parse_pattern(step) else fail Mistake {
+    line,
+    message: "\"{unicode.trim(step)}\" "
+      + if step.contains("+") {
+        "can't repeat, so write just father+ or son+, with no other word"
+      } else {
+        "isn't a step such as wife, elder brother or adoptive son"
+      },
+  })
+
+  distance = row.distance.map(cell => Distance.parse(cell) else fail Mistake {
+    line,
+    message: "distance must be same, or like 2 above, 1 below or 5+ above, with a number from 1 "
+      + "to 999",
+  })
+
+  repeated = path.filter(pattern => pattern.repeats).map(pattern => pattern.kin)
+  if repeated is not [] | [_] | [:father, :son] {
+    fail Mistake { line, message: "a row may have father+ once and son+ once, in that order" }
+  }
+
+  is_general = not repeated.is_empty()
+  if is_general and distance is none {
+    fail Mistake {
+      line,
+      message: "a row with father+ or son+ needs a distance, such as same, 1 below or 5+ above, in "
+        + "a column named distance",
+    }
+  }
+
+  if not is_general {
     if why_impossible(path) is some(message) { fail Mistake { line, message } }
     if distance is some(wanted) and not wanted.includes(rise(path)) {
       fail Mistake {
@@ -83,20 +162,19 @@ pub fn Terms.parse(text: Str) -> Terms {
         message: "these steps never end at that distance, so change one of the two",
       }
     }
-
-    if entries.first_where(entry => entry.hides(path)) is some(earlier) {
-      fail Mistake { line, message: "this row is never used, since line {earlier.line} covers it" }
-    }
-
-    entries.push(Entry { line, path, term: row.term })
   }
 
-  Terms { entries }
+  Entry { line, path, term: row.term, distance: if is_general { distance } else { none } }
 }
 
-// Reads "[elder | younger] [adoptive] KIN".
+// Reads "[elder | younger] [adoptive] KIN", "father+" or "son+".
 fn parse_pattern(text: Str) -> Pattern? {
   var words = unicode.words(text)
+  if words is ["father+" | "son+"] {
+    kin = try Kin.from_name(words[0].trim_suffix("+"))
+    return Pattern { kin, needs_adoption: false, seniority: none, repeats: true }
+  }
+
   kin = try Kin.from_name(try words.pop())
   needs_adoption = words.last() == "adoptive"
   if needs_adoption { _ = words.pop() }

@@ -4,6 +4,8 @@ fn table_of(rows: [Str]) -> Terms {
   Terms.parse("{headings}\n{rows.join("\n")}")
 }
 
+fn Terms.text_for(self, path: [Step]) -> Text? { @term_for(path)?.text }
+
 fn step(kin: Kin, order: Seniority? = none, is_adoptive: Bool = false) -> Step {
   Step { kin, is_adoptive, person: 0, peer: none, seniority: order }
 }
@@ -11,23 +13,23 @@ fn step(kin: Kin, order: Seniority? = none, is_adoptive: Bool = false) -> Step {
 const uncles: List<Str> = ["father > elder brother,伯父", "father>younger  brother,叔父"]
 
 test "a known order chooses the row" {
-  expect table_of(uncles).term_for([step(:father), step(:brother, :elder)]) == "伯父"
-  expect table_of(uncles).term_for([step(:father), step(:brother, :younger)]) == "叔父"
-  expect table_of(uncles).term_for([step(:mother), step(:brother, :elder)]) is none
-  expect table_of(uncles).term_for([step(:father)]) is none
+  expect table_of(uncles).text_for([step(:father), step(:brother, :elder)]) == "伯父"
+  expect table_of(uncles).text_for([step(:father), step(:brother, :younger)]) == "叔父"
+  expect table_of(uncles).text_for([step(:mother), step(:brother, :elder)]) is none
+  expect table_of(uncles).text_for([step(:father)]) is none
 }
 
 test "an unknown order gets a row that names no order, or else no term" {
   path = [step(:father), step(:brother)]
-  expect table_of(uncles).term_for(path) is none
-  expect table_of(uncles + ["father > brother,伯叔父"]).term_for(path) == "伯叔父"
+  expect table_of(uncles).text_for(path) is none
+  expect table_of(uncles + ["father > brother,伯叔父"]).text_for(path) == "伯叔父"
 }
 
 test "an adoptive step takes the ordinary term unless the table has one for it" {
   terms = table_of(["adoptive father,嗣父", "father,父亲", "mother,母亲"])
-  expect terms.term_for([step(:father, is_adoptive: true)]) == "嗣父"
-  expect terms.term_for([step(:father)]) == "父亲"
-  expect terms.term_for([step(:mother, is_adoptive: true)]) == "母亲"
+  expect terms.text_for([step(:father, is_adoptive: true)]) == "嗣父"
+  expect terms.text_for([step(:father)]) == "父亲"
+  expect terms.text_for([step(:mother, is_adoptive: true)]) == "母亲"
 }
 
 fn complaint(rows: [Str]) -> Text {
@@ -59,8 +61,8 @@ test "a row that an earlier one hides is refused" {
 
 test "an exact row may give its distance, or leave it blank" {
   terms = table_of(["father > father,祖父,{each("", "2 above", "1+ above", "2+ above")}"])
-  expect terms.term_for([step(:father), step(:father)]) == "祖父"
-  expect terms.term_for([step(:father), step(:father), step(:father)]) is none
+  expect terms.text_for([step(:father), step(:father)]) == "祖父"
+  expect terms.text_for([step(:father), step(:father), step(:father)]) is none
 }
 
 test "an exact row is refused at any other distance" {
@@ -70,3 +72,60 @@ test "an exact row is refused at any other distance" {
 
 expect complaint(["father,甲,1 up"])
   == "2: distance must be same, or like 2 above, 1 below or 5+ above, with a number from 1 to 999"
+
+// Such as the path for "father, elder brother".
+fn path_of(text: Str) -> List<Step> {
+  text.split(',').map(words => {
+    pattern = parse_pattern(words) else panic("\"{words}\" isn't a step")
+    step(pattern.kin, pattern.seniority, pattern.needs_adoption)
+  })
+}
+
+test "a repeated step is one or more, by birth or adoption, at the row's distance" {
+  terms = table_of(["father+ > brother > son+,甲,1+ above"])
+  expect terms.text_for(path_of("father, father, brother, son")) == "甲"
+  expect terms.text_for(path_of("father, adoptive father, father, brother, adoptive son")) == "甲"
+  expect terms.text_for(path_of("father, brother")) is none
+  expect terms.text_for(path_of("father, brother, son")) is none
+  expect terms.text_for(path_of("father, mother, father, brother, son")) is none
+  expect terms.text_for(path_of("father, father, brother, son, wife")) is none
+}
+
+test "a repeated step leaves the others of its kin their own" {
+  terms = table_of(["adoptive father > father+ > adoptive father,甲,1+ above"])
+  expect terms.text_for(path_of("adoptive father, father, father, adoptive father")) == "甲"
+  expect terms.text_for(path_of("adoptive father, father, adoptive father, father")) is none
+  expect terms.text_for(path_of("adoptive father, adoptive father")) is none
+}
+
+test "an exact row wins from anywhere, and otherwise the first general row does" {
+  terms = table_of(["father+,甲,3+ above", "father+,乙,2+ above", "father > father > father,丙,"])
+  expect terms.term_for(path_of("father, father")) == Term { text: "乙", general_line: 3 }
+  expect terms.term_for(path_of("father, father, father"))
+    == Term { text: "丙", general_line: none }
+  expect terms.term_for(path_of("father, father, father, father"))
+    == Term { text: "甲", general_line: 2 }
+}
+
+test "only father and son repeat, and with no other word" {
+  word = each("mother+", "brother+", "elder son+", "adoptive father+", "father +", "son++", "+")
+  expect complaint(["{word},甲,1+ above"])
+    == "2: \"{word}\" can't repeat, so write just father+ or son+, with no other word"
+}
+
+test "each repeats once at most, and father+ comes first" {
+  path = each(
+    "father+ > father+",
+    "son+ > son+",
+    "son+ > wife > father+",
+    "father+ > brother > son+ > son+",
+  )
+  expect complaint(["{path},甲,1+ above"])
+    == "2: a row may have father+ once and son+ once, in that order"
+}
+
+test "a general row needs a distance" {
+  expect complaint(["{each("father+", "son+")},甲{each("", ",")}"])
+    == "2: a row with father+ or son+ needs a distance, such as same, 1 below or 5+ above, in a "
+      + "column named distance"
+}

@@ -9,14 +9,15 @@ import ./tree { Hop }
 pub const usual_limit = 6
 
 // An outline is a row of the table with one leg for each hop, so `brother` is `father > son`.
-data Leg { kin: Kin }
+// A leg that repeats stands for one hop or more.
+data Leg { kin: Kin, repeats: Bool = false }
 
 // The first legs of one or more outlines. `last` has the position of the stem that it extends, and
 // its last leg. `next` has the positions of the stems that extend it.
 data Stem { last: (Size, Leg)?, next: List<Size>, legs: ProofOnly<List<Leg>> }
 
-// `stems` is a trie of the outlines, apart from those of no more than `limit` hops. Its first stem
-// has no legs.
+// `stems` is a trie of the outlines, apart from those of exact rows of no more than `limit` hops.
+// Its first stem has no legs.
 pub type Ties { pub readonly limit: Size, stems: List<Stem> }
   claim is_trie(@stems)
 
@@ -38,13 +39,13 @@ spec fn outline_of(path: [Pattern]) -> [Leg] {
   outline_of(path[..path.size - 1]) + match last.kin {
     :brother => [Leg { kin: :father }, Leg { kin: :son }]
     :sister => [Leg { kin: :father }, Leg { kin: :daughter }]
-    else => [Leg { kin: last.kin }]
+    else => [Leg { kin: last.kin, repeats: last.repeats }]
   }
 }
 
 pub spec fn Ties.is_for(self, terms: Terms) -> Bool {
   every entry in terms.entries {
-    outline_of(entry.path).size <= @limit
+    (not entry.is_general() and outline_of(entry.path).size <= @limit)
       or any stem in @stems { stem.legs == outline_of(entry.path) }
   }
 }
@@ -55,7 +56,7 @@ pub fn Ties.new(terms: Terms, limit: Size) -> Ties {
   var stems: List<Stem> = [Stem { last: none, next: [], legs: proof_only([]) }]
   for entry in terms.entries {
     legs = outline(entry.path)
-    if legs.size > limit { add_outline(edit stems, legs) }
+    if entry.is_general() or legs.size > limit { add_outline(edit stems, legs) }
   }
 
   Ties { limit, stems }
@@ -69,7 +70,7 @@ fn outline(path: [Pattern]) -> List<Leg> {
     match pattern.kin {
       :brother => legs.extend([Leg { kin: :father }, Leg { kin: :son }])
       :sister => legs.extend([Leg { kin: :father }, Leg { kin: :daughter }])
-      else => legs.push(Leg { kin: pattern.kin })
+      else => legs.push(Leg { kin: pattern.kin, repeats: pattern.repeats })
     }
   }
 
@@ -94,8 +95,9 @@ fn add_outline(edit stems: List<Stem>, legs: [Leg]) {
 spec fn takes(clan: Clan, route: [Hop], legs: [Leg]) -> Bool {
   hop = route.last() else return legs.size == 0
   leg = legs.last() else return false
+  before = route[..route.size - 1]
   names_kin(leg.kin, hop.link, is_male(clan, hop.to), false)
-    and takes(clan, route[..route.size - 1], legs[..legs.size - 1])
+    and (takes(clan, before, legs[..legs.size - 1]) or (leg.repeats and takes(clan, before, legs)))
 }
 
 // Whether the route is long, and neither it nor any route that continues it can have a term. One
@@ -117,8 +119,12 @@ pub fn Ties.first_stems(self) -> List<Size> { [0] }
 pub fn Ties.continuing(self, positions: [Size], kin: Kin) -> List<Size> {
   var found = List<Size>()
   for at in positions {
+    if @stems[at].last is some((_, leg)) and leg.kin == kin and leg.repeats {
+      found.push_unique(at)
+    }
+
     for later in @stems[at].next {
-      if @stems[later].last is some((_, leg)) and leg.kin == kin { found.push(later) }
+      if @stems[later].last is some((_, leg)) and leg.kin == kin { found.push_unique(later) }
     }
   }
 
