@@ -28,3 +28,11 @@ pub fn Distance.includes(self, generations: Int) -> Bool {
   if not @or_more { return generations == @nearest }
   if @nearest > 0 { generations >= @nearest } else { generations <= @nearest }
 }
+
+pub fn Distance.covers(self, other: Distance) -> Bool {
+  claim result == every generations: Int {
+    if other.includes(generations) { @includes(generations) }
+  }
+
+  @includes(other.nearest) and (@or_more or not other.or_more)
+}

@@ -427,6 +427,43 @@ test "long ties are both given if general rows name them" with scenarios {
   })
 }
 
+fn expect_table_refused(rows: [Str], message: Str) {
+  write_file("bad", rows.join("\n"))
+  for command in ["term clan bad 3 1", "compare clan bad"] {
+    expect run_command(command) == refused("bad:{message}")
+  }
+}
+
+test "a general row is refused if it has no distance, could never fit or is hidden" with scenarios {
+  with_book(() => {
+    expect_table_refused(
+      ["path,term", "father,父亲", "father+,远祖"],
+      "3: a row with father+ or son+ needs a distance, such as same, 1 below or 5+ above, in a "
+        + "column named distance",
+    )
+    expect_table_refused(
+      [
+        "path,term,distance",
+        "father,父亲,",
+        "father+ > brother > son+ > elder son,族兄,same",
+        "father+ > brother > son+ > elder son,族侄,1 below",
+      ],
+      "4: this row can never fit at its distance: only a sibling, or a child on the way back down, "
+        + "can be elder or younger",
+    )
+    expect_table_refused(
+      [
+        "path,term,distance",
+        "father+ > brother > son+ > son,族祖,2+ above",
+        "father+ > brother > son+ > elder son,族伯,1+ above",
+        "father+ > brother > son+ > younger son,族叔祖,2 above",
+        "father,父亲,",
+      ],
+      "4: this row is never used, since line 2 covers it",
+    )
+  })
+}
+
 // The rest of this file works out what the commands should print, from the plain model.
 
 const kin_words = ["father", "mother", "son", "daughter", "brother", "sister", "husband", "wife"]

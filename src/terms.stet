@@ -111,8 +111,7 @@ pub fn Terms.parse(text: Str) -> Terms {
   for (line, row) in sheet.rows<Row>(text, optional: ["distance"]) {
     entry = entry_of(line, row)
     edit rivals = if entry.is_general() { general } else { exact }
-    if not entry.is_general()
-        and rivals.first_where(rival => rival.hides(entry.path)) is some(earlier) {
+    if rivals.first_where(rival => rival.hides(entry)) is some(earlier) {
       fail Mistake { line, message: "this row is never used, since line {earlier.line} covers it" }
     }
 
@@ -154,14 +153,9 @@ fn entry_of(line: Int, row: Row) -> Entry {
     }
   }
 
-  if not is_general {
-    if why_impossible(path) is some(message) { fail Mistake { line, message } }
-    if distance is some(wanted) and not wanted.includes(rise(path)) {
-      fail Mistake {
-        line,
-        message: "these steps never end at that distance, so change one of the two",
-      }
-    }
+  if not is_general and why_impossible(path) is some(message) { fail Mistake { line, message } }
+  if distance is some(wanted) and why_impossible_at(path, wanted) is some(message) {
+    fail Mistake { line, message }
   }
 
   Entry { line, path, term: row.term, distance: if is_general { distance } else { none } }
@@ -186,9 +180,38 @@ fn parse_pattern(text: Str) -> Pattern? {
   }
 }
 
-fn rise(path: [Pattern]) -> Int { path.sum(pattern => pattern.kin.rise) }
+// Returns none if any spelling of the row at this distance is an acceptable exact row.
+fn why_impossible_at(row: [Pattern], distance: Distance) -> Text? {
+  // More fathers or fewer sons can only leave more people to be older or younger than. So each
+  // count of fathers is tried with the fewest sons. Beyond these, a father would only add a son.
+  most_fathers = if repeats(row, :father) { distance.nearest.abs() + row.size } else { 0 }
+  least_rise = row.sum(pattern => pattern.kin.rise)
+  var problem = "these steps never end at that distance, so change one of the two"
+  for extra_fathers in 0..=most_fathers {
+    rise = least_rise + extra_fathers
+    needs_sons = repeats(row, :son) and not distance.includes(rise)
+    extra_sons = if needs_sons { max(rise - distance.nearest, 0) } else { 0 }
+    if distance.includes(rise - extra_sons) {
+      reason = try why_impossible(spelled_out(row, extra_fathers, extra_sons))
+      problem = "this row can never fit at its distance: {reason}"
+    }
+  }
 
-fn why_impossible(path: [Pattern]) -> Str? {
+  problem
+}
+
+fn repeats(row: [Pattern], kin: Kin) -> Bool {
+  row.any(pattern => pattern.repeats and pattern.kin == kin)
+}
+
+fn spelled_out(row: [Pattern], extra_fathers: Int, extra_sons: Int) -> List<Pattern> {
+  row.flat_map(pattern => {
+    extra = if pattern.kin is :father { extra_fathers } else { extra_sons }
+    List.filled(if pattern.repeats { 1 + extra } else { 1 }, Pattern { ..pattern, repeats: false })
+  })
+}
+
+fn why_impossible(path: [Pattern]) -> Text? {
   // This counts the generations that the path has gone up, and not yet come back down.
   var height = 0
   for at, pattern in path {
@@ -212,8 +235,14 @@ fn why_impossible(path: [Pattern]) -> Str? {
   none
 }
 
-fn Entry.hides(self, later: [Pattern]) -> Bool {
-  @path.size == later.size and every at, pattern in @path {
-    pattern.accepts(later[at].kin, later[at].needs_adoption, later[at].seniority)
+fn Entry.hides(self, later: Entry) -> Bool {
+  if @distance is some(wide) and later.distance is some(narrow) and not wide.covers(narrow) {
+    return false
+  }
+
+  @path.size == later.path.size and every at, pattern in @path {
+    other = later.path[at]
+    pattern.repeats == other.repeats
+      and pattern.accepts(other.kin, other.needs_adoption, other.seniority)
   }
 }

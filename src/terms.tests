@@ -1,3 +1,5 @@
+import random
+
 // The table has a distance column if its first row has three cells.
 fn table_of(rows: [Str]) -> Terms {
   headings = if rows[0].count(",") == 2 { "path,term,distance" } else { "path,term" }
@@ -39,7 +41,7 @@ fn complaint(rows: [Str]) -> Text {
 
 expect complaint(["father,"]) == "2: the term is missing"
 expect complaint(["father > brother > elder adoptive son,甲"]) == "accepted"
-expect complaint(["adoptive husband,甲"]) == "2: a spouse can't be adoptive"
+expect complaint(["adoptive husband,甲{each("", ",same")}"]) == "2: a spouse can't be adoptive"
 expect complaint(["father > son,甲"]) == "2: write brother or sister for a father's child"
 
 test "an unknown step is refused" {
@@ -128,4 +130,92 @@ test "a general row needs a distance" {
   expect complaint(["{each("father+", "son+")},甲{each("", ",")}"])
     == "2: a row with father+ or son+ needs a distance, such as same, 1 below or 5+ above, in a "
       + "column named distance"
+}
+
+test "a general row is refused at a distance that its steps can't reach" {
+  row = each(
+    "father+,甲,1 below",
+    "father+,甲,same",
+    "son+,甲,1+ above",
+    "mother > father+,甲,1 above",
+    "father > brother > son+,甲,1 above",
+  )
+  expect complaint([row]) == "2: these steps never end at that distance, so change one of the two"
+}
+
+expect complaint(["father+ > {each("son", "son+", "daughter")},甲,same"])
+  == "2: this row can never fit at its distance: write brother or sister for a father's child"
+
+expect complaint(["father+ > brother > son+ > elder son,甲,{each("1 below", "1+ below")}"])
+  == "2: this row can never fit at its distance: only a sibling, or a child on the way back down, "
+    + "can be elder or younger"
+
+test "one acceptable spelling is enough, even if it isn't the shortest or the longest" {
+  row = each(
+    "father+ > brother > son+ > elder son,甲,999 above",
+    "father+ > brother > son+,甲,999 below",
+    "father+ > brother > son > son > elder son > son+,甲,1+ below",
+    "father+ > brother > son > elder son > son > son > wife > mother > mother > son+ > elder son,"
+      + "甲,2 below",
+  )
+  expect complaint([row]) == "accepted"
+}
+
+test "a general row that an earlier one hides is refused" {
+  later = each("son", "elder son", "adoptive son")
+  distance = each("2 above", "2+ above", "999 above", "3+ above")
+  expect complaint([
+    "father+ > brother > son+ > son,甲,2+ above",
+    "father+ > brother > son+ > elder son,乙,1+ above",
+    "father+ > brother > son+ > {later},丙,{distance}",
+  ]) == "4: this row is never used, since line 2 covers it"
+}
+
+test "other overlaps with a general row are accepted" {
+  expect complaint(["father+,甲,1+ above", "father,乙,"]) == "accepted"
+  expect complaint(["father,甲,", "father+,乙,1 above"]) == "accepted"
+  expect complaint(["father+,甲,2 above", "father+,乙,2+ above"]) == "accepted"
+  expect complaint(["father+,甲,1 above", "father+,乙,2+ above", "father+,丙,1+ above"])
+    == "accepted"
+  expect complaint(["father+ > father,甲,2+ above", "father > father+,乙,2+ above"]) == "accepted"
+  expect complaint(["father+ > elder brother,甲,1+ above", "father+ > brother,乙,1+ above"])
+    == "accepted"
+}
+
+fn some_steps(edit rng: random.Rng) -> List<Text> {
+  words = ["father", "mother", "mother", "son", "son", "elder son", "elder son", "brother", "wife"]
+  List.filled_by(rng.below(4), _ => words[rng.below(words.size)])
+}
+
+test "a general row is accepted just if an exact row that it stands for is" (seed: u64) {
+  var rng = random.new(seed)
+  path = [
+    some_steps(edit rng),
+    [["father+", "father+", "wife"][rng.below(3)]],
+    some_steps(edit rng),
+    [["son+", "son+", "wife"][rng.below(3)]],
+    some_steps(edit rng),
+  ]
+    .flat_map(steps => steps)
+    .join(" > ")
+  spellings = Set.of(
+    List.filled_by(
+      16 * 16,
+      at => path
+        .replace("father+", "father > ".repeat(at / 16) + "father")
+        .replace("son+", "son > ".repeat(at % 16) + "son"),
+    )
+  )
+  reached = spellings.keys()
+    .filter(exact => complaint(["{exact},甲"]) == "accepted")
+    .map(exact => exact.count("father") + exact.count("mother") - exact.count("son"))
+
+  expect (complaint(["{path},甲,same"]) == "accepted") == reached.has(0)
+  for count in 1..=3 {
+    for (sign, word) in [(1, "above"), (-1, "below")] {
+      expect (complaint(["{path},甲,{count} {word}"]) == "accepted") == reached.has(sign * count)
+      expect (complaint(["{path},甲,{count}+ {word}"]) == "accepted")
+        == reached.any(rise => sign * rise >= count)
+    }
+  }
 }
