@@ -2,7 +2,7 @@
 import random
 import ./book { Book }
 import ./invented { Invented, Shape, file_of, invent }
-import ./model { PlainStep, Traced }
+import ./model { PlainRow, PlainStep, Traced }
 import ./samples { clan_text, terms_text }
 
 fn calls(speaker: Str, relative: Str, line: Line = :birth) -> Text {
@@ -242,28 +242,42 @@ fn traced(relation: Relation) -> Traced {
   }
 }
 
-// Such as "father son wife ", for `brother > wife`.
-fn hop_words(path: Traced) -> Text {
-  words = path.steps.map(step => "{step.kin} ").join("")
+// Such as "father son wife ", for `elder brother > wife`.
+fn hop_words(steps: Str) -> Text {
+  words = steps.split('>').map(step => "{step.words().list().last() else ""} ").join("")
   words.replace("brother", "father son").replace("sister", "father daughter")
 }
 
-// The table has a row for each of `named`. Of the ties that are over the limit and begin none of
-// those, any one may be kept for each kind and distance.
-fn expect_paths_of_model(people: [Invented], line: Line, tie_limit: Size, named: [Traced] = []) {
-  rows = Set.of(named.map(path => path.steps.map(step => step.kin[..]).join(" > ") + ",某\n"))
-  terms = Terms.parse("path,term\n" + rows.keys().join(""))
-  answers = all_answers(people, in_order(people), terms, tie_limit)
+fn kin_words(path: Traced) -> Text { path.steps.map(step => step.kin[..]).join(" > ") }
+
+fn table_of(rows: [PlainRow]) -> Terms {
+  lines = rows.map(row => "{row.path},{row.term},{row.distance}\n")
+  Terms.parse("path,term,distance\n" + lines.join(""))
+}
+
+fn model_term(rows: [PlainRow], path: Traced) -> Term? {
+  at = try model.row_for(rows, path)
+  Term { text: rows[at].term, general_line: if rows[at].is_general() { at + 2 } else { none } }
+}
+
+// Of the ties that are over the limit and begin none of the rows, any one may be kept for each kind
+// and distance.
+fn expect_paths_of_model(people: [Invented], line: Line, tie_limit: Size, rows: [PlainRow] = []) {
+  answers = all_answers(people, in_order(people), table_of(rows), tie_limit)
+  outlines = rows.flat_map(row => row.spellings(people.size)).map(exact => hop_words(exact))
   for from in 0..people.size {
     for to, expected in model.paths_from(people, line, from) {
       if from == to { continue }
       answer = answers.get((from, to)) else panic("every pair has an answer")
-      found = (if line is :birth { answer.birth } else { answer.adoptive }).map(traced)
+      relations = if line is :birth { answer.birth } else { answer.adoptive }
+      found = relations.map(traced)
       expect found.all(path => expected.has(path))
-      spare = expected.filter(
-        path => path.people.size > tie_limit
-          and not named.any(row => hop_words(row).starts_with(hop_words(path)))
-      )
+      expect terms_of(relations) == found.map(path => model_term(rows, path))
+      spare = expected.filter(path => {
+        hops = hop_words(kin_words(path))
+        path.people.size > tie_limit and not outlines.any(outline => outline.starts_with(hops))
+      })
+
       for path in expected {
         if spare.has(path) {
           expect found.count(
@@ -306,5 +320,91 @@ test "a tie over the limit is kept just if it begins a row, or stands for the ot
   people = invent(shape, seed, 8)
   var rng = random.new(seed)
   paths = model.paths_from(people, line, rng.below(8)).flat_map(each => each)
-  expect_paths_of_model(people, line, limit, paths.filter(_ => rng.below(2) == 0))
+  named = Set.of(paths.filter(_ => rng.below(2) == 0).map(kin_words))
+  rows = named.keys().map(path => PlainRow { path, term: "某", distance: "" })
+  expect_paths_of_model(people, line, limit, rows)
+}
+
+// Makes a row that's like the path. Some of its words are left out, a run of fathers and a run of
+// sons may be cut short and made to repeat, and its distance may be a little off.
+fn row_like(path: Traced, term: Str, edit rng: random.Rng) -> PlainRow {
+  var steps = List<Text>()
+  for step in path.steps {
+    repeated = "{step.kin}+"
+    if steps.last() == repeated and rng.below(4) > 0 { continue }
+    if ["father", "son"].has(step.kin) and not steps.has(repeated) and rng.below(3) > 0 {
+      steps.push(repeated)
+    } else {
+      order = if step.order is some(word) and rng.below(2) == 0 { "{word} " } else { "" }
+      adoptive = if step.is_adoptive and rng.below(2) == 0 { "adoptive " } else { "" }
+      steps.push("{order}{adoptive}{step.kin}")
+    }
+  }
+
+  rise = path.generations + [0, 0, -1, 1][rng.below(4)]
+  side = if rise > 0 { "above" } else { "below" }
+  distance = if rise == 0 { "same" } else { "{rise.abs()}{["", "+"][rng.below(2)]} {side}" }
+  PlainRow { path: steps.join(" > "), term, distance }
+}
+
+// Exact and general rows for some of the clan's paths, leaving out any that would be refused.
+fn rows_for(people: [Invented], line: Line, seed: u64) -> List<PlainRow> {
+  var rng = random.new(seed), rows = List<PlainRow>()
+  for from in 0..people.size {
+    for to, paths in model.paths_from(people, line, from) {
+      row = row_like(rng.choice(paths) else continue, "{from}-{to}", edit rng)
+
+      // An exact row always wins, so most are left out.
+      if not row.is_general() and rng.below(3) > 0 { continue }
+      _ = table_of(rows + [row]) catch _ { continue }
+      rows.push(row)
+    }
+  }
+
+  rows
+}
+
+test "general rows name the paths and keep the ties that their spellings would" (
+  shape: Shape,
+  seed: u64,
+  line: Line,
+  limit: HopLimit,
+) {
+  people = invent(shape, seed, 8)
+  expect_paths_of_model(people, line, limit, rows_for(people, line, seed))
+}
+
+fn with_exact_terms(found: [Relation]) -> List<Relation> {
+  found.filter(relation => relation.term is some(term) and term.general_line is none)
+}
+
+test "adding general rows anywhere changes no term that an exact row gave" (
+  shape: Shape,
+  seed: u64,
+  limit: HopLimit,
+) {
+  people = invent(shape, seed, 14)
+  rows = rows_for(people[..8], :adoptive, seed)
+  exact = table_of(rows.filter(row => not row.is_general()))
+  before = all_answers(people, in_order(people), exact, limit)
+  for pair, after in all_answers(people, in_order(people), table_of(rows), limit) {
+    expect with_exact_terms(after.birth) == with_exact_terms(before[pair].birth)
+    expect with_exact_terms(after.adoptive) == with_exact_terms(before[pair].adoptive)
+  }
+}
+
+test "renumbering changes no term that a general row gives" (seed: u64, limit: HopLimit) {
+  people = invent(:intermarried, seed, 14)
+  expect_same_when_renumbered(people, table_of(rows_for(people[..8], :birth, seed)), limit, seed)
+}
+
+// The tests of general rows would show nothing if the generated ones named no paths.
+test "in most clans, the generated general rows name several paths" {
+  affected = List.filled_by(20, seed => u64(seed)).count(seed => {
+    people = invent(:intermarried, seed, 8)
+    answers = all_answers(people, in_order(people), table_of(rows_for(people, :birth, seed)))
+    answers.count((_, answer) => answer.birth.any(each => each.term?.general_line is not none)) > 5
+  })
+
+  expect affected > 10
 }

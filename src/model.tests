@@ -1,4 +1,5 @@
-// A slow, plain version of the tracing, written from README.md. It shares no code with the program.
+// A slow, plain version of the tracing and the table, written from README.md. It shares no code
+// with the program.
 import ./clan { Line }
 import ./invented { Invented }
 
@@ -141,4 +142,51 @@ pub fn paths_from(clan: [Invented], line: Line, speaker: Int) -> List<List<Trace
       is_descent: is_descent(walk),
     })
   })
+}
+
+// A row of the table, as it's written.
+pub data PlainRow { path: Text, term: Text, distance: Text }
+
+pub fn PlainRow.is_general(self) -> Bool { @path.contains("+") }
+
+// The exact paths that the row can be spelled out as, with up to `most` of each repeated step.
+pub fn PlainRow.spellings(self, most: Int) -> List<Text> {
+  var found = Set<Text>()
+  for fathers in 0..most {
+    for sons in 0..most {
+      found.add(
+        @path
+          .replace("father+", "father > ".repeat(fathers) + "father")
+          .replace("son+", "son > ".repeat(sons) + "son")
+      )
+    }
+  }
+
+  found.keys()
+}
+
+// Every way to write a distance that's true of someone this many generations above.
+fn true_distances(generations: Int) -> List<Text> {
+  if generations == 0 { return ["", "same"] }
+  side = if generations > 0 { "above" } else { "below" }
+  ["", "{generations.abs()} {side}"] + List.filled_by(generations.abs(), at => "{at + 1}+ {side}")
+}
+
+fn is_spelling_of(exact: Str, path: Traced) -> Bool {
+  steps = exact.split_text(" > ").list()
+  steps.size == path.steps.size and every at, step in path.steps {
+    steps[at].words().all(
+      word => word == step.kin or word == step.order or (word == "adoptive" and step.is_adoptive)
+    )
+  }
+}
+
+// Returns the position of the row that names the path.
+pub fn row_for(rows: [PlainRow], path: Traced) -> Int? {
+  fitting = rows.map(
+    row => true_distances(path.generations).has(row.distance)
+      and row.spellings(path.steps.size).any(exact => is_spelling_of(exact, path))
+  )
+  positions = List.filled_by(rows.size, at => at).filter(at => fitting[at])
+  positions.first_where(at => not rows[at].is_general()) else positions.first()
 }
