@@ -1,9 +1,11 @@
 // These tests use the table in book/, first with the clan there and then with generated ones.
 import random
+import ./birth { Seniority }
 import ./book { Book }
 import ./invented { Invented, Shape, file_of, invent }
 import ./model { PlainRow, PlainStep, Traced }
 import ./samples { clan_text, terms_text }
+import ./steps { Kin }
 
 fn calls(speaker: Str, relative: Str, line: Line = :birth) -> Text {
   book = Book.parse(clan_text)
@@ -65,6 +67,76 @@ test "a term implies an order just if its row asks for that order, of the relati
 
 const shipped_terms: Terms = Terms.parse(terms_text)
 const no_terms: Terms = Terms.parse("path,term")
+
+// The shipped table's term for such steps as "father elder-brother ".
+fn shipped_term(words: Str) -> Text? {
+  path = words.words().map(word => {
+    (order, kin) = word.cut('-')
+    Step {
+      kin: Kin.from_name(kin else order) else panic("{word} isn't a step"),
+      is_adoptive: false,
+      person: 0,
+      peer: none,
+      seniority: Seniority.from_name(order),
+    }
+  })
+
+  shipped_terms.term_for(path)?.text
+}
+
+// The paths that go up through this many fathers, across to a sibling and down through this many
+// children, to a man, his wife or his daughter. The last of them by blood has the `order`.
+fn collateral(fathers: Int, children: Int, order: Str) -> List<Text> {
+  up = "father ".repeat(fathers)
+  if children == 0 {
+    return ["brother", "brother wife", "sister"].map(end => "{up}{order}{end}")
+  }
+
+  sons = "son ".repeat(children - 1)
+  ["son", "son wife", "daughter"].map(end => "{up}brother {sons}{order}{end}")
+}
+
+const depths: List<Int> = [0, 1, 2, 3, 4, 5, 6, 7, 8, 9, 10, 11, 12, 1_200]
+
+// The male line's paths that start with a father or a sibling.
+fn male_line() -> List<Text> {
+  var paths = List<Text>()
+  for fathers in depths {
+    for end in ["", "wife", "mother"] { paths.push("father ".repeat(fathers + 1) + end) }
+    for children in depths {
+      orders: List<Str> = if children <= fathers { ["", "elder-", "younger-"] } else { [""] }
+      for order in orders { paths.append(collateral(fathers, children, order)) }
+    }
+  }
+
+  paths
+}
+
+test "the shipped table names the whole male line, with the order known or not" {
+  descendants =
+    depths.flat_map(sons => ["son", "son wife", "daughter"].map(end => "son ".repeat(sons) + end))
+  for path in male_line() + descendants { expect shipped_term(path) is not none }
+}
+
+test "a wife calls her husband's line as he does, unless she has a term of her own" {
+  for path in male_line() {
+    is_close = path.replace("elder-", "").replace("younger-", "").trim() is "father" | "brother"
+      | "brother wife" | "sister"
+    hers = shipped_term("husband {path}")
+    expect hers is not none and (hers == shipped_term(path)) == not is_close
+  }
+}
+
+test "distant kin get the usual terms" {
+  expect shipped_term("father father father brother son son elder-son") == "族兄"
+  expect shipped_term("father father father brother son son younger-daughter") == "族妹"
+  expect shipped_term("father father father brother son younger-son") == "族叔"
+  expect shipped_term("father father father brother son son") == "族伯叔"
+  expect shipped_term("father father father brother son son son son wife") == "族侄媳"
+  expect shipped_term("father father father father father") == "远祖"
+  expect shipped_term("father father father father mother") == "远祖母"
+  expect shipped_term("son son son son daughter") == "远孙女"
+}
 
 // Returns the answer for every pair, keyed by their positions in `people`.
 fn all_answers(
@@ -175,7 +247,7 @@ test "a row that fits no path changes no answer, however long it is" (
   var rng = random.new(seed)
   kin = ["father", "mother", "brother", "sister", "husband", "wife"]
   row = List.filled_by(length, _ => " > {kin[rng.below(kin.size)]}").join("")
-  longer = Terms.parse("{terms_text}brother > father{row},某\n")
+  longer = Terms.parse("{terms_text}brother > father{row},某,\n")
   before = all_answers(people, in_order(people))
   for pair, answer in all_answers(people, in_order(people), longer) {
     expect answer == before[pair]

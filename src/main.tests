@@ -75,7 +75,7 @@ test "a row for a distant ancestor doesn't multiply the paths between in-laws" w
 
   with_book(() => {
     write_file("in-laws", clan_file(rows.map(row => row[..])))
-    write_file("longer", "{terms_text}{"father > ".repeat(17)}father,十八世祖\n")
+    write_file("longer", "{terms_text}{"father > ".repeat(17)}father,十八世祖,\n")
     expect run_command("term in-laws terms 10 50").stdout.count("no term") == 1
     expect run_command("term in-laws longer 10 50").stdout.count("no term") == 1
   })

@@ -46,7 +46,7 @@ make_clan 'for (n = 0; n < 300; n += 5) {
 test "$(grep -c ', 180 generations above$' out)" = 1
 
 echo "the same, with a row that's as long as they are"
-{ cat "$terms"; awk 'BEGIN { for (n = 1; n < 180; n++) printf "father > "; print "father,远祖" }'; } > long.csv
+{ cat "$terms"; awk 'BEGIN { for (n = 1; n < 180; n++) printf "father > "; print "father,远祖," }'; } > long.csv
 timeout 20 "$PROGRAM" term clan.csv long.csv 0 300 > out
 test "$(grep -c ', 180 generations above$' out)" = 1
 
