@@ -12,22 +12,43 @@ make_clan() {
        BEGIN {'"$1"'}' >> clan.csv
 }
 
+# Prints just the totals, since the corrections run to hundreds of megabytes.
+totals() { { "$PROGRAM" compare clan.csv "$terms" "$@" || echo failed; } | tail -n 1; }
+
 two_sons_each='person(1, "M"); for (n = 2; n <= size; n++) person(n, "M", n % 2 + 1, int(n / 2))'
 
 echo "every pair of 1,000 people"
 make_clan "size = 1000; $two_sons_each"
-"$PROGRAM" compare clan.csv "$terms" > out
-tail -n 1 out | grep -q '^999000 compared'
+totals | grep -q '^999000 compared: .*, 0 not in the table$'
 
 echo "one speaker among 200,000"
 make_clan "size = 200000; $two_sons_each"
-"$PROGRAM" compare clan.csv "$terms" --from 200000 > out
-tail -n 1 out | grep -q '^199999 compared'
+totals --from 200000 | grep -q '^199999 compared: .*, 0 not in the table$'
 
 echo "a line of 100,000 generations"
 make_clan 'person(0, "M"); for (n = 1; n <= 100000; n++) person(n, "M", 1, n - 1)'
-"$PROGRAM" term clan.csv "$terms" 100000 0 > out
-grep -q ', 100,000 generations above$' out
+timeout 20 "$PROGRAM" term clan.csv "$terms" 100000 0 > out
+grep -q 'both lines: 远祖, 100,000 generations above (general row, line [0-9]*)$' out
+timeout 20 "$PROGRAM" term clan.csv "$terms" 0 100000 > out
+grep -q 'both lines: 远孙, 100,000 generations below (general row, line [0-9]*)$' out
+
+echo "two branches of 100,000 generations each"
+make_clan 'person(0, "M"); for (n = 1; n <= 200000; n++) person(n, "M", "", n > 2 ? n - 2 : 0)'
+timeout 20 "$PROGRAM" term clan.csv "$terms" 200000 199999 > out
+grep -q 'both lines: 族兄弟, same generation (general row' out
+
+# Each man marries a daughter of the next family, so everyone descends from all ten many times over.
+echo "ten families who marry only each other, for 5,000 generations"
+make_clan 'for (n = 0; n < 100000; n += 2) {
+    next_family = n - n % 20 + (n + 2) % 20
+    parents = n >= 20 ? (n - 20) "," (next_family - 19) : ","
+    print n ",p" n ",M,1,,," parents ",,," (next_family + 1)
+    print (n + 1) ",p" (n + 1) ",F,1,,," parents ",,,"
+  }'
+timeout 20 "$PROGRAM" term clan.csv "$terms" 99980 0 > out
+grep -q 'both lines: 远祖, 4,999 generations above (general row' out
+timeout 20 "$PROGRAM" term clan.csv "$terms" 99980 2 > out
+test "$(grep -c ', 4,999 generations above$' out)" = 1
 
 echo "100,000 brothers, ranked against their record numbers"
 make_clan 'person(0, "M"); for (n = 1; n <= 100000; n++) person(n, "M", 100001 - n, 0)'
@@ -50,8 +71,15 @@ echo "the same, with a row that's as long as they are"
 timeout 20 "$PROGRAM" term clan.csv long.csv 0 300 > out
 test "$(grep -c ', 180 generations above$' out)" = 1
 
+echo "the same, with a general row that names one of them"
+{ cat "$terms"; awk 'BEGIN { for (n = 1; n < 60; n++) printf "father > mother > father > "
+  print "mother > father+,外远祖,5+ above" }'; } > general.csv
+timeout 20 "$PROGRAM" term clan.csv general.csv 0 300 > out
+test "$(grep -c ', 180 generations above$' out)" = 1
+grep -q 'both lines: 外远祖, 180 generations above (general row' out
+
 # Each man has eight sons with the next one's daughter, so there are eight ways from him to her.
-echo "every pair of 600 people whose marriages aren't recorded, with that row"
+echo "every pair of 600 people whose marriages aren't recorded, with the long exact row"
 make_clan 'for (n = 0; n < 600; n += 10) {
     person(n, "M"); person(n + 1, "F", "", n < 590 ? n + 10 : "")
     for (son = 2; son < 10; son++) person(n + son, "M", "", n, n + 1)
