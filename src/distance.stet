@@ -24,15 +24,28 @@ pub fn Distance.parse(text: Str) -> Distance? {
   }
 }
 
+// Whether someone this many generations above the speaker is at the distance.
+pub spec fn is_at(generations: Int, distance: Distance) -> Bool {
+  generations == distance.nearest
+    or (distance.or_more and generations > distance.nearest > 0)
+    or (distance.or_more and generations < distance.nearest < 0)
+}
+
 pub fn Distance.includes(self, generations: Int) -> Bool {
+  claim result == is_at(generations, self)
+
   if not @or_more { return generations == @nearest }
   if @nearest > 0 { generations >= @nearest } else { generations <= @nearest }
 }
 
 pub fn Distance.covers(self, other: Distance) -> Bool {
   claim result == every generations: Int {
-    if other.includes(generations) { @includes(generations) }
+    if is_at(generations, other) { is_at(generations, self) }
   }
+
+  // If it doesn't, it misses the other's nearest generation or the one beyond that.
+  prove is_at(other.nearest, other)
+  prove is_at(other.nearest + other.nearest.sign(), other) or not other.or_more
 
   @includes(other.nearest) and (@or_more or not other.or_more)
 }

@@ -8,8 +8,8 @@ import ./kinship { Answer, Kinship, Relation, are_relations, is_given, is_sound 
 import ./records { Record, RecordNumber }
 import ./routes { gives_way, height, is_closest, is_descent, is_route, is_through_mother, mothers }
 import ./steps { Step, describes, latest_below }
-import ./terms { Terms, fits, is_term_for }
-import ./ties { Ties, spare_route_fits_no_row }
+import ./terms { Terms, fits, is_term_for, like_paths_fit_same_rows, reads_the_same }
+import ./ties { Ties, like_routes_are_both_spare, spare_route_fits_no_row }
 import ./tree { Hop, Tree, is_recorded }
 
 // A lookup in one book.

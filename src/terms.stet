@@ -1,8 +1,10 @@
 // The editors' table, in which each row gives the term for a path such as "father > elder brother".
+part proofs/terms
+
 import csv
 import unicode
 import ./birth { Seniority }
-import ./distance { Distance }
+import ./distance { Distance, is_at }
 import ./sheet { Mistake }
 import ./steps { Kin, Step }
 
@@ -17,13 +19,32 @@ pub fn Entry.is_general(self) -> Bool { @distance is not none }
 
 // The exact rows come first, and then the general ones. Each kind is in the file's order.
 pub type Terms { pub readonly entries: List<Entry> }
+  claim every entry in @entries { is_well_formed(entry) }
+  claim every at, entry in @entries {
+    entry.is_general() or every earlier in 0..at { not @entries[earlier].is_general() }
+  }
+
+// A row is general just if a step of it repeats.
+pub spec fn is_well_formed(entry: Entry) -> Bool {
+  entry.is_general() == (any pattern in entry.path { pattern.repeats })
+    and (every pattern in entry.path { not pattern.repeats or pattern.kin is :father | :son })
+    and repeats_no_kin_twice(entry.path)
+}
+
+spec fn repeats_no_kin_twice(row: [Pattern]) -> Bool {
+  every at, pattern in row {
+    every earlier in 0..at {
+      not (pattern.repeats and row[earlier].repeats and row[earlier].kin == pattern.kin)
+    }
+  }
+}
 
 // `general_line` is the line of the row that gave the term, if that's a general row.
 pub data Term { text: Text, general_line: Int? }
 
 pub spec fn fits(entry: Entry, path: [Step]) -> Bool {
   has_steps(path, entry.path)
-    and if entry.distance is some(distance) { distance.includes(path.sum(step => step.kin.rise)) }
+    and if entry.distance is some(distance) { is_at(path.sum(step => step.kin.rise), distance) }
 }
 
 // Whether the path has each of the row's steps in turn, and no others.
@@ -63,6 +84,9 @@ pub fn Terms.term_for(self, path: [Step]) -> Term? {
 }
 
 fn Entry.accepts(self, path: [Step], generations: Int) -> Bool {
+  proved require is_well_formed(self) and generations == path.sum(step => step.kin.rise)
+  claim result == fits(self, path) by { exact_row_has_a_step_for_each(path, @path) }
+
   could_fit = match @distance {
     some(distance) => distance.includes(generations)
     none => @path.size == path.size
@@ -72,10 +96,13 @@ fn Entry.accepts(self, path: [Step], generations: Int) -> Bool {
 }
 
 fn spells_out(path: [Step], row: [Pattern]) -> Bool {
+  proved require repeats_no_kin_twice(row)
   claim result == has_steps(path, row)
 
   var end = path.size
   for at, pattern in reverse row {
+    invariant 0 <= end <= path.size and has_steps(path, row) == has_steps(path[..end], row[..at])
+
     // No other step repeats this kin, so this one takes all that the earlier ones leave over.
     times = if pattern.repeats {
       path[..end].count(step => step.kin == pattern.kin)
@@ -84,6 +111,7 @@ fn spells_out(path: [Step], row: [Pattern]) -> Bool {
       1
     }
 
+    proof last_step_takes(path[..end], row[..at], pattern, times)
     if times < 1 or times > end { return false }
     for step in path[end - times..end] {
       if not pattern.accepts(step.kin, step.is_adoptive, step.seniority) { return false }
@@ -122,6 +150,8 @@ pub fn Terms.parse(text: Str) -> Terms {
 }
 
 fn entry_of(line: Int, row: Row) -> Entry {
+  claim if succeeds { is_well_formed(result) }
+
   if row.term.is_empty() { fail Mistake { line, message: "the term is missing" } }
   path = row.path.split('>').map(step => parse_pattern(step) else fail Mistake {
     line,

@@ -2,7 +2,7 @@
 // only through their children, can multiply them at each generation, so not all can be.
 import ./clan { Clan }
 import ./steps { Kin, Step, describes, is_male, names_kin }
-import ./terms { Entry, Pattern, Terms, fits }
+import ./terms { Entry, Pattern, Terms, fits, has_steps }
 import ./tree { Hop }
 
 // Ties are all given up to this many hops, which reaches a second cousin.
@@ -44,17 +44,22 @@ spec fn outline_of(path: [Pattern]) -> [Leg] {
 }
 
 pub spec fn Ties.is_for(self, terms: Terms) -> Bool {
-  every entry in terms.entries {
-    (not entry.is_general() and outline_of(entry.path).size <= @limit)
-      or any stem in @stems { stem.legs == outline_of(entry.path) }
-  }
+  every entry in terms.entries { has_outline(@stems, @limit, entry) }
+}
+
+spec fn has_outline(stems: [Stem], limit: Size, entry: Entry) -> Bool {
+  (not entry.is_general() and outline_of(entry.path).size <= limit)
+    or any stem in stems { stem.legs == outline_of(entry.path) }
 }
 
 pub fn Ties.new(terms: Terms, limit: Size) -> Ties {
   claim result.limit == limit and result.is_for(terms)
 
   var stems: List<Stem> = [Stem { last: none, next: [], legs: proof_only([]) }]
-  for entry in terms.entries {
+  for done, entry in terms.entries {
+    invariant is_trie(stems)
+    invariant every earlier in terms.entries[..done] { has_outline(stems, limit, earlier) }
+
     legs = outline(entry.path)
     if entry.is_general() or legs.size > limit { add_outline(edit stems, legs) }
   }
@@ -77,9 +82,20 @@ fn outline(path: [Pattern]) -> List<Leg> {
   legs
 }
 
+spec fn are_kept(before: [Stem], after: [Stem]) -> Bool {
+  before.size <= after.size and every at, stem in before { after[at].legs == stem.legs }
+}
+
 fn add_outline(edit stems: List<Stem>, legs: [Leg]) {
+  proved require is_trie(stems)
+  claim is_trie(stems) and are_kept(old stems, stems)
+  claim any stem in stems { stem.legs == legs }
+
   var at: Size = 0
-  for leg in legs {
+  for done, leg in legs {
+    invariant is_trie(stems) and are_kept(old stems, stems)
+    invariant at < stems.size and stems[at].legs == legs[..done]
+
     if stems[at].next.first_where(later => stems[later].last == (at, leg)) is some(existing) {
       at = existing
     } else {
@@ -115,16 +131,37 @@ pub spec fn Ties.are_stems_of(self, clan: Clan, route: [Hop], positions: [Size])
 // The stems that a route with no hops takes.
 pub fn Ties.first_stems(self) -> List<Size> { [0] }
 
+spec fn is_reached(positions: [Size], kin: Kin, at: Int, stem: Stem) -> Bool {
+  stem.last is some((earlier, leg))
+    and leg.kin == kin
+    and (positions.has(earlier) or (leg.repeats and any each in positions { each == at }))
+}
+
 // Given the stems that a route takes, returns those that it takes with one more hop, to this kin.
 pub fn Ties.continuing(self, positions: [Size], kin: Kin) -> List<Size> {
+  claim every at in result { at < @stems.size }
+  claim every at, stem in @stems { result.has(at) == is_reached(positions, kin, at, stem) }
+
   var found = List<Size>()
-  for at in positions {
-    if @stems[at].last is some((_, leg)) and leg.kin == kin and leg.repeats {
-      found.push_unique(at)
+  for done, at in positions {
+    invariant every each in found { each < @stems.size }
+    invariant every position, stem in @stems {
+      found.has(position) == is_reached(positions[..done], kin, position, stem)
     }
 
-    for later in @stems[at].next {
+    for tried, later in @stems[at].next {
+      invariant every each in found { each < @stems.size }
+      invariant every position, stem in @stems {
+        found.has(position)
+          == (is_reached(positions[..done], kin, position, stem)
+            or (@stems[at].next[..tried].has(position) and is_reached([at], kin, position, stem)))
+      }
+
       if @stems[later].last is some((_, leg)) and leg.kin == kin { found.push_unique(later) }
+    }
+
+    if @stems[at].last is some((_, leg)) and leg.kin == kin and leg.repeats {
+      found.push_unique(at)
     }
   }
 
@@ -145,12 +182,44 @@ pub proof fn spare_route_fits_no_row(
 }
 
 proof fn route_follows_its_row(clan: Clan, route: [Hop], path: [Step], row: [Pattern]) {
-  require describes(clan, route, path)
-  require row.size == path.size and every at, pattern in row { pattern.kin == path[at].kin }
-  claim outline_of(row).size == route.size and takes(clan, route, outline_of(row))
+  require describes(clan, route, path) and has_steps(path, row)
+  require every pattern in row { not pattern.repeats or pattern.kin is :father | :son }
+  claim takes(clan, route, outline_of(row))
+  claim if (every pattern in row { not pattern.repeats }) { outline_of(row).size == route.size }
 
   if path.last() is some(step) {
-    rest = route[..route.size - step.kin.hop_count]
-    route_follows_its_row(clan, rest, path[..path.size - 1], row[..row.size - 1])
+    (rest, before) = (route[..route.size - step.kin.hop_count], path[..path.size - 1])
+    if has_steps(before, row[..row.size - 1]) {
+      route_follows_its_row(clan, rest, before, row[..row.size - 1])
+    } else {
+      route_follows_its_row(clan, rest, before, row)
+    }
+  }
+}
+
+// Whether the two routes have the same links, to people of the same sex.
+pub spec fn look_alike(a: Clan, route: [Hop], b: Clan, other: [Hop]) -> Bool {
+  other.size == route.size and every at, hop in route {
+    other[at].link == hop.link and is_male(b, other[at].to) == is_male(a, hop.to)
+  }
+}
+
+pub proof fn like_routes_are_both_spare(ties: Ties, a: Clan, route: [Hop], b: Clan, other: [Hop]) {
+  require look_alike(a, route, b, other)
+  claim ties.is_spare(b, other) == ties.is_spare(a, route)
+
+  prove every stem in ties.stems { takes(b, other, stem.legs) == takes(a, route, stem.legs) } by {
+    like_routes_take_same_legs(a, route, b, other, stem.legs)
+  }
+}
+
+proof fn like_routes_take_same_legs(a: Clan, route: [Hop], b: Clan, other: [Hop], legs: [Leg]) {
+  require look_alike(a, route, b, other)
+  claim takes(b, other, legs) == takes(a, route, legs)
+
+  if route.size > 0 and legs.size > 0 {
+    end = route.size - 1
+    like_routes_take_same_legs(a, route[..end], b, other[..end], legs[..legs.size - 1])
+    like_routes_take_same_legs(a, route[..end], b, other[..end], legs)
   }
 }

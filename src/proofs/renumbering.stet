@@ -95,11 +95,6 @@ proof fn moved_route_is_closest(
   }
 }
 
-// Whether the two steps agree in all that a row of the table can ask about.
-spec fn reads_the_same(a: Step, b: Step) -> Bool {
-  a.kin == b.kin and a.is_adoptive == b.is_adoptive and a.seniority == b.seniority
-}
-
 proof fn moved_route_has_moved_peer(shuffle: Shuffle, route: [Hop], depth: Int) {
   claim latest_below(shuffle.route(route), depth)
     == shuffle.moved_if_any(latest_below(route, depth))
@@ -145,6 +140,8 @@ proof fn moved_route_follows_same_outlines(
 ) {
   require is_same_tree(a, b, shuffle)
   claim ties.is_spare(b.clan, shuffle.route(route)) == ties.is_spare(a.clan, route)
+
+  like_routes_are_both_spare(ties, a.clan, route, b.clan, shuffle.route(route))
 }
 
 proof fn same_tree_has_same_terms(
@@ -181,7 +178,11 @@ proof fn same_tree_has_same_terms(
       if other.route == moved { other.term == relation.term }
     } by {
       moved_route_has_same_steps(a, b, shuffle, relation.route, relation.steps, other.steps)
-      prove every entry in terms.entries { fits(entry, relation.steps) == fits(entry, other.steps) }
+      prove every entry in terms.entries {
+        fits(entry, relation.steps) == fits(entry, other.steps)
+      } by {
+        like_paths_fit_same_rows(relation.steps, other.steps, entry)
+      }
     }
 
     prove every other in after {
