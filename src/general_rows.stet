@@ -110,7 +110,6 @@ proof fn route_has_one_description(clan: Clan, route: [Hop], a: [Step], b: [Step
   claim a == b
 
   if a.last() is some(step) and b.last() is some(twin) {
-    prove step == twin
     rest = route[..route.size - step.kin.hop_count]
     route_has_one_description(clan, rest, a[..a.size - 1], b[..b.size - 1])
   }

@@ -101,6 +101,7 @@ fn spells_out(path: [Step], row: [Pattern]) -> Bool {
 
   var end = path.size
   for at, pattern in reverse row {
+    // What's left of the path has to match what's left of the row.
     invariant 0 <= end <= path.size and has_steps(path, row) == has_steps(path[..end], row[..at])
 
     // No other step repeats this kin, so this one takes all that the earlier ones leave over.

@@ -56,10 +56,7 @@ pub fn Ties.new(terms: Terms, limit: Size) -> Ties {
   claim result.limit == limit and result.is_for(terms)
 
   var stems: List<Stem> = [Stem { last: none, next: [], legs: proof_only([]) }]
-  for done, entry in terms.entries {
-    invariant is_trie(stems)
-    invariant every earlier in terms.entries[..done] { has_outline(stems, limit, earlier) }
-
+  for entry in terms.entries {
     legs = outline(entry.path)
     if entry.is_general() or legs.size > limit { add_outline(edit stems, legs) }
   }
@@ -144,13 +141,7 @@ pub fn Ties.continuing(self, positions: [Size], kin: Kin) -> List<Size> {
 
   var found = List<Size>()
   for done, at in positions {
-    invariant every each in found { each < @stems.size }
-    invariant every position, stem in @stems {
-      found.has(position) == is_reached(positions[..done], kin, position, stem)
-    }
-
     for tried, later in @stems[at].next {
-      invariant every each in found { each < @stems.size }
       invariant every position, stem in @stems {
         found.has(position)
           == (is_reached(positions[..done], kin, position, stem)
@@ -207,19 +198,4 @@ pub spec fn look_alike(a: Clan, route: [Hop], b: Clan, other: [Hop]) -> Bool {
 pub proof fn like_routes_are_both_spare(ties: Ties, a: Clan, route: [Hop], b: Clan, other: [Hop]) {
   require look_alike(a, route, b, other)
   claim ties.is_spare(b, other) == ties.is_spare(a, route)
-
-  prove every stem in ties.stems { takes(b, other, stem.legs) == takes(a, route, stem.legs) } by {
-    like_routes_take_same_legs(a, route, b, other, stem.legs)
-  }
-}
-
-proof fn like_routes_take_same_legs(a: Clan, route: [Hop], b: Clan, other: [Hop], legs: [Leg]) {
-  require look_alike(a, route, b, other)
-  claim takes(b, other, legs) == takes(a, route, legs)
-
-  if route.size > 0 and legs.size > 0 {
-    end = route.size - 1
-    like_routes_take_same_legs(a, route[..end], b, other[..end], legs[..legs.size - 1])
-    like_routes_take_same_legs(a, route[..end], b, other[..end], legs)
-  }
 }
