@@ -52,7 +52,7 @@
   `mother > father+` at `2+ above` doesn't hide the same at `1+ above`, though they fit the same paths.
 - The N of a distance is written in the digits 0 to 9, and may have leading zeros.
 - In book/terms.csv a wife calls her husband's male line as he does, except where she has a term of
-  her own: for his father, his brothers and their wives.
+  her own: for his parents, his brothers and sisters, and his brothers' wives.
 - Any month may have days 1 to 31, so that lunar dates can be written. There's no leap month, so
   give just the year for a birth in one.
 - A name that several people share has to be given as a number, and a person can't be looked up

@@ -27,18 +27,18 @@ one speaker, and `--all` lists the other pairs too.
       old label: 叔父 (corrected)
       both lines: 伯父, 1 generation above
         father 陈文礼 #3 > brother 陈文仁 #5 (older than 陈文礼 #3)
-    39 compared: 10 confirmed, 18 corrected, 11 not in the table
+    39 compared: 10 confirmed, 21 corrected, 8 not in the table
 
 A label is *corrected* if the table gives any other term in either line, and *not in the table* if
 it gives no term at all. So a label that's right in one line is *confirmed* if the other has no
-term. Every pair of 1,000 people takes about 2 seconds.
+term. Every pair of 1,000 people takes about 4 seconds, and can print 500 MB of corrections.
 
 The exit code is 0 even if there are corrections. It's 2 for a mistake in a file or an argument,
 and 1 if the older function fails or the output can't be written.
 
 ## The files
-Both are CSV in UTF-8. All of the columns below have to be there, and any others are ignored. So are
-spaces and invisible marks around a cell, including full-width ones.
+Both are CSV in UTF-8. All of the columns below have to be there except `distance`, and any others are
+ignored. So are spaces and invisible marks around a cell, including full-width ones.
 
 | Clan column | Holds |
 |-|-|
@@ -65,7 +65,7 @@ elder or younger.
 A marriage to one's birth father or birth mother is refused, whichever record lists it. Any other
 two people may marry, such as an adopted daughter and a son of the house.
 
-The table has the columns `path` and `term`, and the first row that fits is used.
+The table has the columns `path` and `term`, and the first exact row that fits is used.
 
     father > elder brother,伯父
     father > younger brother,叔父
@@ -79,11 +79,39 @@ The table has the columns `path` and `term`, and the first row that fits is used
 - `adoptive`, as in `adoptive father` or `elder adoptive brother`, fits only a step across an
   adoption. A step without it fits either kind.
 
+**General rows** name distant kin. `father+` and `son+` mean one or more of that step, by birth or
+adoption. A row may have each once, with `father+` first, and they take no other word.
+
+    path,term,distance
+    father+ > brother > son+ > elder son,族兄,same
+    father+ > brother > son+ > younger son,族叔,1 above
+    father+,远祖,5+ above
+    father > father,祖父,
+
+- `distance` is where the relative stands from the speaker: `same`, `N above` or `N below`, with N
+  from 1 to 999. `N+ above` and `N+ below` mean N or more. A general row needs one. Any other row is
+  *exact*, and may leave it blank.
+- A general row stands for every exact row that it can be spelled out as at its distance. So that
+  族叔 is younger than the speaker's father, and doesn't fit if their order is unknown.
+- An exact row that fits always wins, even from lower in the table. Otherwise the first general row
+  that fits is used, and the answer gives its line in the file:
+  `both lines: 族兄, same generation (general row, line 2)`.
+- A row is refused if it could never fit at its distance, like `father` at `same`, or that 族兄 row at
+  `1 below`, where there's nobody to be older than.
+- A general row is refused if one earlier general row hides it: that one has the same steps and `+`
+  signs, asks for no more order or adoption, and covers all of its distance. **Other overlaps with a
+  general row are accepted,** so a row may never be used if exact rows, several general rows or one
+  that's written differently take all of its paths.
+
+book/terms.csv names the whole male line at any distance: each man, his wife and his daughter, and
+each ancestor's mother. It also names them for a wife, through her husband's father or brother.
+
 **Which path.** The closest by descent is always given, and the closest by marriage too unless it's
 longer. The closer path has fewer links between parent and child or husband and wife, or else fewer
 between mother and child, so the father's side comes first. Paths that tie are all given if
-they have up to six links, or if the table has a row that starts with their steps. The other ties
-have no term and can run to millions, so one stands for the rest at its distance in generations.
+they have up to six links, or if the table has a row that starts with their steps, with any `+`
+spelled out. The other ties have no term and can run to millions, so one stands for the rest at its
+distance in generations.
 
 ## What's proved, and what's tested
 The proofs begin with the rows of the two files, once their cells have been read, and end where an
@@ -108,8 +136,12 @@ Proved:
 - **Birth order isn't guessed.** A step says elder or younger only if the two dates settle it
   however their missing parts are filled in, or the two are ranked sons, or ranked daughters, of
   one father. A row that says elder or younger is used only if the step says the same.
-- **A term is that of the table's first row that fits the steps,** and there's none only if no
-  row fits.
+- **A term is that of the first exact row that fits the steps, or else of the first general row,**
+  and there's none only if no row fits. A general row's line comes with its term.
+- **A general row gives its term only to a path that has its steps and is at its distance.** A
+  closest path that it fits is always given, however long.
+- **Adding general rows never changes or removes a term that an exact row gave.** This takes it that
+  the exact rows are read in the same order as before, which is only tested.
 - **Renumbering or reordering the records neither adds nor removes a term** between two people, and
   changes no distance in generations. In the birth line, nor does adding or removing an adoption.
 - **The reverse lookup finds the way back.** For each path, it has one in the same line that goes
@@ -121,6 +153,8 @@ Proved:
 
 Only tested, on generated clans:
 - All that the two commands print, including the totals, against a plain search of every walk.
+- Generated general rows give the terms and lines, and keep the ties, that spelling them out does.
+- A general row is accepted just if some exact row that it stands for is.
 - No path is given twice, and renumbering doesn't change the order of the terms.
 - Of the ties that may be dropped, just one of each kind is given at each distance.
 - An adoption doesn't change which of the long ties is shown in the birth line.
@@ -133,9 +167,10 @@ Only tested, on generated clans:
 Tested by example: reading the cells, keeping the table's rows in order, the other refusals, finding
 the people that the command line names, the order of the paths, the Python function and what it's
 told of each record, and time on large clans. That Python returned a label for each person is
-checked at run time. A test checks that the terms in book/terms.csv imply an order just where their
-rows ask for it, but nothing checks that they're good Chinese usage.
+checked at run time. Tests check that the terms in book/terms.csv imply an order just where their
+rows ask for it, and that they cover the male line at up to 12 steps up and down, and at 1,200. But
+nothing checks that they're good Chinese usage.
 
 src/routes.stet defines the closest paths for the proofs, and src/ties.stet says which ties may be
-dropped. src/renumbering.stet and src/reversal.stet state those two rules.
+dropped. src/renumbering.stet, src/reversal.stet and src/general_rows.stet state those rules.
 `stet prove --list-claims` lists every claim.
