@@ -1,12 +1,9 @@
 # Notes
 
 ## Open questions
-- **The editors' function, table and clan weren't supplied.** legacy/kinship.py is written from the
-  spec's description of it, and the table and the clan in book/ are invented. The editors should
-  read the table, since usage differs by region.
-- **What should a father's wife be called, if she isn't recorded as the speaker's mother?** The
-  records can't tell 嫡母, 继母 and 庶母 apart, so book/terms.csv says 父之妻. An earlier ancestor's wife
-  is called as his son's mother is, such as 祖母.
+- **How should `children` head a row whose order the records don't settle?** The ticket heads any two
+  or more `eldest first`, but there that would be a guess, against rule 2. So such a row is headed
+  `sons, order unknown:` or `daughters, order unknown:`. The wording is ours.
 
 ## Rules that must always hold
 1. Renumbering the records never changes a term.
@@ -27,10 +24,12 @@
 10. Adding general rows, anywhere in a table, never changes or removes a term that an exact row gave.
 11. A table with no `+` and no `distance` column gives the answers that it gave before there were
     general rows.
+12. In `children`, each line lists every child that the person has in it, once, and nobody else.
 
 ## Other rules
 - Birth order comes from the two people's own records. It isn't inferred through a third person,
-  or from their fathers' order.
+  or from their fathers' order. A row of children is `eldest first` just if each one's record and the
+  next one's show which is elder, so the first and the last needn't be comparable themselves.
 - Sons and daughters are ranked apart, so only dates order a sister and a brother.
 - A record has room for one adoption, so an heir adopted twice shows only one.
 - A rank stays with the birth father, so only dates order an adopted child among the new siblings.
@@ -53,6 +52,10 @@
 - The N of a distance is written in the digits 0 to 9, and may have leading zeros.
 - In book/terms.csv a wife calls her husband's male line as he does, except where she has a term of
   her own: for his parents, his brothers and sisters, and his brothers' wives.
+- The records can't tell 嫡母, 继母 and 庶母 apart, so book/terms.csv calls a father's wife 父之妻 if she
+  isn't recorded as the speaker's mother. An earlier ancestor's wife is called as his son's mother
+  is, such as 祖母.
+- legacy/kinship.py, book/terms.csv and book/clan.csv are invented, and stand for the editors' own.
 - Any month may have days 1 to 31, so that lunar dates can be written. There's no leap month, so
   give just the year for a birth in one.
 - A name that several people share has to be given as a number, and a person can't be looked up
