@@ -57,7 +57,8 @@ pub table earliest(date: BirthDate) -> FullDate {
   :on_day(year, month, day) => (year, month, day)
 }
 
-table latest(date: BirthDate) -> FullDate {
+// The last day that the date could stand for.
+pub table latest(date: BirthDate) -> FullDate {
   :in_year(year)            => (year, 12, 31)
   :in_month(year, month)    => (year, month, 31)
   :on_day(year, month, day) => (year, month, day)

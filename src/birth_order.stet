@@ -1,0 +1,43 @@
+// Puts several people in order of birth, and says whether the records settle that order.
+import ./birth { Birth, FullDate, seniority }
+import ./clan { Id, Person }
+
+// Later than any date in a book.
+const no_date: FullDate = (9999, 12, 31)
+
+// For people of one sex. Nobody comes before someone who is known to be elder.
+//
+// `seniority` can't drive a sort, since it leaves some pairs open. So this goes by the last day
+// that each could have been born on, and then by rank. A rank can't contradict a date in a Book.
+pub fn sorted(people: [Person], ids: [Id]) -> List<Id> {
+  var order = ids.sorted_by(id => (people[id].birth.rank is none, people[id].birth.rank else 0))
+  born_by = last_possible_days(people, order)
+  order.sort_by(id => born_by[id])
+  order
+}
+
+// A ranked child was born no later than any of the same father's who are ranked after.
+fn last_possible_days(people: [Person], by_rank: [Id]) -> Map<Id, FullDate> {
+  var days = Map<Id, FullDate>(), by_father = Map<Id, FullDate>()
+  for id in reverse by_rank {
+    Birth { father, rank, date, .. } = people[id].birth
+    var day = date.map(birth.latest) else no_date
+    if rank is not none and father is some(man) {
+      day = min(day, by_father.get(man) else no_date)
+      by_father[man] = day
+    }
+
+    days[id] = day
+  }
+
+  days
+}
+
+// Whether each is known to be elder than the next.
+pub fn is_eldest_first(people: [Person], ids: [Id]) -> Bool {
+  for at in 1..ids.size {
+    if seniority(people[ids[at - 1]].birth, people[ids[at]].birth) != :elder { return false }
+  }
+
+  true
+}
