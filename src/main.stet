@@ -1,5 +1,6 @@
 // kinship term CLAN TERMS SPEAKER RELATIVE
 // kinship compare CLAN TERMS [--from SPEAKER] [--all]
+// kinship children CLAN PERSON
 //
 // Reads the arguments and the files, and prints the report.
 import cli
@@ -7,6 +8,7 @@ import glue
 import io
 import system
 import ./book { Book }
+import ./children
 import ./clan { Id }
 import ./comparison { Comparison, Verdict, WrongLabelCount, was_compared_with_all }
 import ./kinship { Kinship }
@@ -20,6 +22,8 @@ type Command =
   | term(clan: cli.File, terms: cli.File, speaker: Text, relative: Text)
   // list the older function's labels that need correcting, and why
   | compare(clan: cli.File, terms: cli.File, CompareOptions)
+  // list a person's sons and daughters in each line, eldest first where that's known
+  | children(clan: cli.File, person: Text)
 
 data CompareOptions {
   from: Text?,  // only compare what this person calls the others
@@ -115,6 +119,12 @@ fn print_comparison(book: Book, take terms: Terms, options: CompareOptions) {
   })
 }
 
+fn print_children(book: Book, parent: Id) {
+  birth = children.of(book.clan, :birth, parent)
+  adoptive = children.of(book.clan, :adoptive, parent)
+  io.with_stdout(add => add(report.family(book, parent, birth, adoptive)))
+}
+
 fn run(command: Command) {
   match command {
     :term(clan, terms, speaker, relative) => {
@@ -128,6 +138,10 @@ fn run(command: Command) {
     }
     :compare(clan, terms, options) =>
       print_comparison(load(clan, Book.parse), load(terms, Terms.parse), options)
+    :children(clan, person) => {
+      book = load(clan, Book.parse)
+      print_children(book, find_person(book, person))
+    }
   }
 }
 

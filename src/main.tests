@@ -137,7 +137,7 @@ test "a date with no dashes, or a zero for an unknown year, decides no order" wi
   })
 }
 
-// Expects both commands to refuse the clan, even for two strangers who are added after its rows.
+// Expects every command to refuse the clan, even for two strangers who are added after its rows.
 fn expect_clan_refused(rows: [Str], message: Str) {
   write_file("bad", clan_file(rows) + "\n8,客,M,1,,,,,,,\n9,宾,M,1,,,,,,,")
   for command in [
@@ -147,6 +147,8 @@ fn expect_clan_refused(rows: [Str], message: Str) {
     "compare bad terms",
     "compare bad terms --from 1",
     "compare bad terms --from 8 --all",
+    "children bad 1",
+    "children bad 8",
   ] {
     expect run_command(command) == refused("bad:{message}")
   }
@@ -607,4 +609,146 @@ test "term prints all of the paths between two people" (shape: Shape, seed: u64)
 fn with_invented(people: [Invented], scene: fn()) {
   clan = file_of(people, List.filled_by(people.size, at => at + 100))
   scenarios.run(main, autostart: false, files: [("clan", clan), ("terms", plain_table())], scene)
+}
+
+fn with_branches(scene: fn()) {
+  clan = clan_file([
+    "1,陈德厚,M,1,1820,,,,,,2 9",
+    "2,王氏,F,1,1823,,,,,,",
+    "3,陈文礼,M,2,,3,1,9,,,",
+    "4,陈文义,M,2,,2,1,2,,,8 16",
+    "5,陈文仁,M,2,1845,1,1,2,,,",
+    "6,陈文淑,F,2,1855,,1,2,,,",
+    "7,陈文贞,F,2,1850-04,,1,9,,,",
+    "8,张氏,F,2,,,,,,,",
+    "9,李氏,F,1,,,,,,,",
+    "10,陈世泰,M,3,1885,1,4,16,,,",
+    "11,陈世安,M,3,1874,1,3,,,,",
+    "12,陈世宁,M,3,1877,2,3,,4,8,",
+    "13,陈世兰,F,3,,1,4,16,,,",
+    "14,陈世康,M,3,1870-04-09,2,5,,,,",
+    "15,陈世平,M,3,1870-04-09,1,5,,,,",
+    "16,李氏,F,2,,,,,,,",
+  ])
+  scenarios.run(main, autostart: false, files: [("branches", clan)], scene)
+}
+
+test "children lists sons and then daughters, by their dates and ranks" with scenarios {
+  with_branches(() => {
+    expect run_command("children branches 1") == printed([
+      "陈德厚 #1",
+      "  both lines:",
+      "    sons, eldest first: 陈文仁 #5, 陈文义 #4, 陈文礼 #3",
+      "    daughters, eldest first: 陈文贞 #7, 陈文淑 #6",
+    ])
+    expect run_command("children branches 王氏") == printed([
+      "王氏 #2",
+      "  both lines:",
+      "    sons, eldest first: 陈文仁 #5, 陈文义 #4",
+      "    daughter: 陈文淑 #6",
+    ])
+    expect run_command("children branches 5")
+      == printed(["陈文仁 #5", "  both lines:", "    sons, eldest first: 陈世平 #15, 陈世康 #14"])
+  })
+}
+
+test "children lists an heir among the adoptive parents' children" with scenarios {
+  with_branches(() => {
+    expect run_command("children branches 陈文义") == printed([
+      "陈文义 #4",
+      "  birth line:",
+      "    son: 陈世泰 #10",
+      "    daughter: 陈世兰 #13",
+      "  adoptive line:",
+      "    sons, eldest first: 陈世宁 #12 (adopted), 陈世泰 #10",
+      "    daughter: 陈世兰 #13",
+    ])
+    expect run_command("children branches 3") == printed([
+      "陈文礼 #3",
+      "  birth line:",
+      "    sons, eldest first: 陈世安 #11, 陈世宁 #12",
+      "  adoptive line:",
+      "    son: 陈世安 #11",
+    ])
+  })
+}
+
+test "children says when a line has none" with scenarios {
+  with_branches(() => {
+    expect run_command("children branches 8") == printed([
+      "张氏 #8",
+      "  birth line: no recorded children",
+      "  adoptive line:",
+      "    son: 陈世宁 #12 (adopted)",
+    ])
+    expect run_command("children branches 13")
+      == printed(["陈世兰 #13", "  both lines: no recorded children"])
+  })
+}
+
+test "children refuses a person who is unknown or shares a name" with scenarios {
+  with_branches(() => {
+    expect run_command("children branches 99") == refused("no record has the number or the name 99")
+    expect run_command("children branches 李氏")
+      == refused("several people have that name, so give a number: 李氏 #9, 李氏 #16")
+  })
+}
+
+test "children doesn't say eldest first of an order that's unknown" with scenarios {
+  with_book(() => {
+    expect run_command("children clan 20")
+      == printed(["陈世康 #20", "  both lines:", "    sons, order unknown: 陈永清 #36, 陈永明 #37"])
+
+    // The heir's rank is among his birth father's sons, so it says nothing here.
+    write_file("heir", clan_file([
+      "1,父,M,1,,,,,,,",
+      "2,叔,M,1,,,,,,,",
+      "3,嗣,M,2,,1,2,,1,,",
+      "4,乙,M,2,,3,1,,,,",
+      "5,甲,M,2,,2,1,,,,",
+      "6,妹,F,2,1902,,1,,,,",
+      "7,姐,F,2,1900,,1,,,,",
+    ]))
+    expect run_command("children heir 1") == printed([
+      "父 #1",
+      "  birth line:",
+      "    sons, eldest first: 甲 #5, 乙 #4",
+      "    daughters, eldest first: 姐 #7, 妹 #6",
+      "  adoptive line:",
+      "    sons, order unknown: 嗣 #3 (adopted), 甲 #5, 乙 #4",
+      "    daughters, eldest first: 姐 #7, 妹 #6",
+    ])
+  })
+}
+
+test "a son who is adopted by his father's other wife is marked only in her list" with scenarios {
+  with_book(() => {
+    write_file("wives", clan_file([
+      "1,父,M,1,,,,,,,2 3",
+      "2,妻,F,1,,,,,,,",
+      "3,妾,F,1,,,,,,,",
+      "4,子\u{1b},M,2,,,1,3,1,2,",
+    ]))
+    expect run_command("children wives 1")
+      == printed(["父 #1", "  both lines:", "    son: 子\u{fffd} #4"])
+    expect run_command("children wives 2") == printed([
+      "妻 #2",
+      "  birth line: no recorded children",
+      "  adoptive line:",
+      "    son: 子\u{fffd} #4 (adopted)",
+    ])
+    expect run_command("children wives 3") == printed([
+      "妾 #3",
+      "  birth line:",
+      "    son: 子\u{fffd} #4",
+      "  adoptive line: no recorded children",
+    ])
+  })
+}
+
+test "the help describes children" with scenarios {
+  with_book(() => {
+    expect run_command("--help").stdout.contains("children CLAN PERSON")
+    expect run_command("children --help").stdout.contains("sons and daughters")
+  })
 }

@@ -1,6 +1,7 @@
 // Words an answer for the editors, with the path behind each term.
 import printf
 import ./book { Book }
+import ./children { Children, Siblings }
 import ./clan { Id }
 import ./comparison { Comparison, Verdict }
 import ./kinship { Answer, Relation }
@@ -21,6 +22,31 @@ pub fn pair(book: Book, compared: Comparison) -> Text {
 pub fn totals(counts: Map<Verdict, Int>) -> Text {
   parts = Verdict.all.map(verdict => "{counts.get(verdict) else 0} {verdict.words}")
   line("{counts.values().sum()} compared: {parts.join(", ")}")
+}
+
+pub fn family(book: Book, parent: Id, birth: Children, adoptive: Children) -> Text {
+  name = line(book.label(parent))
+  if birth == adoptive { return name + children_section(book, "both lines", birth) }
+  name
+    + children_section(book, "birth line", birth)
+    + children_section(book, "adoptive line", adoptive)
+}
+
+fn children_section(book: Book, title: Str, found: Children) -> Text {
+  rows = siblings_row(book, "son", found.sons) + siblings_row(book, "daughter", found.daughters)
+  if rows.is_empty() { line("  {title}: no recorded children") } else { line("  {title}:") + rows }
+}
+
+fn siblings_row(book: Book, noun: Str, siblings: Siblings) -> Text {
+  names = siblings.list.map(
+    child => book.label(child.id) + if child.is_adopted { " (adopted)" } else { "" }
+  )
+  order = if siblings.is_eldest_first { "eldest first" } else { "order unknown" }
+  match names {
+    [] => ""
+    [name] => line("    {noun}: {name}")
+    else => line("    {noun}s, {order}: {names.join(", ")}")
+  }
 }
 
 fn heading(book: Book, speaker: Id, relative: Id) -> Text {
