@@ -2,6 +2,7 @@
 import glue
 import random
 import server/scenarios { CommandResult, run_command, write_file }
+import ./clan { Line }
 import ./invented { Invented, Shape, file_of, invent }
 import ./model { PlainStep, Traced }
 import ./old_terms { OldTerms }
@@ -750,5 +751,57 @@ test "the help describes children" with scenarios {
   with_book(() => {
     expect run_command("--help").stdout.contains("children CLAN PERSON")
     expect run_command("children --help").stdout.contains("sons and daughters")
+  })
+}
+
+fn plain_children(people: [Invented], numbers: [Int], line: Line, parent: Int) -> Text {
+  var rows = ""
+  for (noun, is_male) in [("son", true), ("daughter", false)] {
+    found = model.children_of(people, line, parent, is_male)
+    names = found.map(child => {
+      is_own = people[child].father == parent or people[child].mother == parent
+      "{child} #{numbers[child]}{if is_own { "" } else { " (adopted)" }}"
+    })
+
+    if found.size == 1 {
+      rows += "\n    {noun}: {names[0]}"
+    } else if not model.is_known_order(people, found) {
+      rows += "\n    {noun}s, order unknown: {names.sorted().join(", ")}"
+    } else if found.size > 1 {
+      rows += "\n    {noun}s, eldest first: {names.join(", ")}"
+    }
+  }
+
+  if rows == "" { " no recorded children\n" } else { "{rows}\n" }
+}
+
+// The model doesn't order such a row. birth_order.tests checks that what's known of it is kept.
+fn with_unknown_order_sorted(row: Str) -> Text {
+  (heading, some(names)) = row.cut_text("order unknown: ") else return row
+  "{heading}order unknown: {names.split_text(", ").list().sorted().join(", ")}"
+}
+
+test "children prints each line's children, in their true order if it says eldest first" (
+  shape: Shape,
+  seed: u64,
+) with scenarios {
+  people = invent(shape, seed, 20)
+  var rng = random.new(seed), numbers = List.filled_by(people.size, at => at + 100)
+  rng.shuffle(edit numbers)
+  scenarios.run(main, autostart: false, files: [("clan", file_of(people, numbers))], () => {
+    for parent, number in numbers {
+      birth = plain_children(people, numbers, :birth, parent)
+      adoptive = plain_children(people, numbers, :adoptive, parent)
+      lines = if birth == adoptive {
+        "  both lines:{birth}"
+      } else {
+        "  birth line:{birth}  adoptive line:{adoptive}"
+      }
+
+      run = run_command("children clan {number}")
+      expect run.exit_code == 0 and run.stderr == ""
+      expect run.stdout.split('\n').map(with_unknown_order_sorted).join("\n")
+        == "{parent} #{number}\n{lines}"
+    }
   })
 }

@@ -190,3 +190,15 @@ pub fn row_for(rows: [PlainRow], path: Traced) -> Int? {
   positions = List.filled_by(rows.size, at => at).filter(at => fitting[at])
   positions.first_where(at => not rows[at].is_general()) else positions.first()
 }
+
+// A person's sons or daughters in a line, in their true order of birth.
+pub fn children_of(clan: [Invented], line: Line, parent: Int, is_male: Bool) -> List<Int> {
+  List
+    .filled_by(clan.size, at => at)
+    .filter(at => clan[at].is_male == is_male and parents(clan[at], line).has(parent))
+}
+
+// Whether the records show that each of these people is older than the next.
+pub fn is_known_order(clan: [Invented], people: [Int]) -> Bool {
+  every at in 1..people.size { is_known_older(clan[people[at - 1]], clan[people[at]]) }
+}

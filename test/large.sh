@@ -54,6 +54,15 @@ echo "100,000 brothers, ranked against their record numbers"
 make_clan 'person(0, "M"); for (n = 1; n <= 100000; n++) person(n, "M", 100001 - n, 0)'
 "$PROGRAM" term clan.csv "$terms" 1 2 > out
 grep -q 'both lines: 兄,' out
+timeout 20 "$PROGRAM" children clan.csv 0 > out
+awk 'BEGIN { printf "p0 #0\n  both lines:\n    sons, eldest first: "
+  for (n = 100000; n > 1; n--) printf "p%d #%d, ", n, n; print "p1 #1" }' | cmp - out
+
+echo "a mother of 100,000 sons, each ranked first by a father of his own"
+make_clan 'person(0, "F")
+  for (n = 1; n < 200000; n += 2) { person(n, "M"); person(n + 1, "M", 1, n, 0) }'
+timeout 20 "$PROGRAM" children clan.csv 0 > out
+test "$(grep '^    sons, order unknown: ' out | tr ',' '\n' | grep -c '#')" = 100000
 
 # Each man's father's mother is a sister of his mother's father, which doubles the closest routes.
 echo "2^60 routes that tie"
