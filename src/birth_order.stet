@@ -10,6 +10,8 @@ const no_date: FullDate = (9999, 12, 31)
 // `seniority` can't drive a sort, since it leaves some pairs open. So this goes by the last day
 // that each could have been born on, and then by rank. A rank can't contradict a date in a Book.
 pub fn sorted(people: [Person], ids: [Id]) -> List<Id> {
+  claim is_permutation(result, ids)
+
   var order = ids.sorted_by(id => (people[id].birth.rank is none, people[id].birth.rank else 0))
   born_by = last_possible_days(people, order)
   order.sort_by(id => born_by[id])
@@ -33,11 +35,50 @@ fn last_possible_days(people: [Person], by_rank: [Id]) -> Map<Id, FullDate> {
   days
 }
 
-// Whether each is known to be elder than the next.
+spec fn is_known_elder(people: [Person], a: Id, b: Id) -> Bool {
+  people.get(a) is some(first)
+    and people.get(b) is some(second)
+    and seniority(first.birth, second.birth) == :elder
+}
+
+pub spec fn is_each_elder_than_next(people: [Person], ids: [Id]) -> Bool {
+  every at in 1..ids.size { is_known_elder(people, ids[at - 1], ids[at]) }
+}
+
 pub fn is_eldest_first(people: [Person], ids: [Id]) -> Bool {
+  claim result == is_each_elder_than_next(people, ids)
+
   for at in 1..ids.size {
     if seniority(people[ids[at - 1]].birth, people[ids[at]].birth) != :elder { return false }
   }
 
   true
+}
+
+// Whether the records allow that each person was really born at `times[id]`.
+pub spec fn could_be_true(people: [Person], times: [Int]) -> Bool {
+  times.size == people.size and every a in 0..people.size {
+    every b in 0..people.size {
+      if is_known_elder(people, a, b) { times[a] < times[b] }
+    }
+  }
+}
+
+// Whatever the records leave out, a list that's called eldest first puts nobody before an elder.
+pub proof fn eldest_first_is_no_guess(
+  people: [Person],
+  ids: [Id],
+  times: [Int],
+  first: Size,
+  later: Size,
+) {
+  require is_each_elder_than_next(people, ids) and could_be_true(people, times)
+  require first < later < ids.size
+  claim ids[first] < times.size
+    and ids[later] < times.size
+    and times[ids[first]] < times[ids[later]]
+
+  if first < later - 1 {
+    eldest_first_is_no_guess(people, ids, times, first, later - 1)
+  }
 }

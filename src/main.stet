@@ -8,7 +8,7 @@ import glue
 import io
 import system
 import ./book { Book }
-import ./children
+import ./children { are_children }
 import ./clan { Id }
 import ./comparison { Comparison, Verdict, WrongLabelCount, was_compared_with_all }
 import ./kinship { Kinship }
@@ -120,6 +120,12 @@ fn print_comparison(book: Book, take terms: Terms, options: CompareOptions) {
 }
 
 fn print_children(book: Book, parent: Id) {
+  claim if succeeds { report.family(book, parent, _, _) returned _ }
+  claim before report.family(_, _, by_birth, by_adoption) {
+    are_children(book.clan, :birth, parent, by_birth)
+      and are_children(book.clan, :adoptive, parent, by_adoption)
+  }
+
   birth = children.of(book.clan, :birth, parent)
   adoptive = children.of(book.clan, :adoptive, parent)
   io.with_stdout(add => add(report.family(book, parent, birth, adoptive)))

@@ -12,7 +12,7 @@ pub table Link | rise: Int {
 pub data Hop { from: Id, link: Link, to: Id }
 
 // Whether the records make `child` a child of `parent` in this line.
-spec fn is_child(clan: Clan, line: Line, child: Id, parent: Id) -> Bool {
+pub spec fn is_child(clan: Clan, line: Line, child: Id, parent: Id) -> Bool {
   person = clan.people.get(child) else return false
   if line is :adoptive and person.adopted_by is some(adopters) {
     adopters.father == parent or adopters.mother == parent
