@@ -3,7 +3,8 @@
 Says what one person in a Chinese genealogy calls another. It traces the family path between them
 and looks that path up in the editors' table, once in the birth line and once in the adoptive line.
 It also checks the labels from the editors' older Python function, legacy/kinship.py, which goes by
-generation distance and takes record numbers for birth order.
+generation distance and takes record numbers for birth order. And it lists a person's children, for
+the end of their entry in the book.
 
 Build it with `stet build`, which needs Python 3.11 and a C compiler. Keep tmp/main.foreign beside
 the program. book/ has an invented clan of 40, and a table of terms.
@@ -17,6 +18,31 @@ Give each person by record number or by name.
         father 陈世宁 #18 > father 陈文礼 #3 > brother 陈文义 #4 (older than 陈文礼 #3)
       adoptive line: 祖父, 2 generations above
         father 陈世宁 #18 > adoptive father 陈文义 #4
+
+## Listing a person's children
+`children` takes a man or a woman, by number or by name, and needs no table of terms.
+
+    $ tmp/main children book/clan.csv 陈文义
+    陈文义 #4
+      birth line:
+        daughter: 陈世兰 #23
+      adoptive line:
+        son: 陈世宁 #18 (adopted)
+        daughter: 陈世兰 #23
+
+Sons come before daughters, and children by different wives or husbands go in one list. A child who
+wasn't born to the person is marked `(adopted)`. If the two lines read the same, they're printed
+once, as `both lines`.
+
+Two or more are headed `sons, eldest first:` or `daughters, eldest first:` if the dates and ranks
+show that each is elder than the next. **Otherwise the heading says `order unknown`,** since birth
+order is never guessed. Such a row still has nobody before someone known to be elder, but the rest
+of its order means nothing, so add the missing dates or ranks before copying it into the book.
+
+    $ tmp/main children book/clan.csv 陈世康
+    陈世康 #20
+      both lines:
+        sons, order unknown: 陈永清 #36, 陈永明 #37
 
 ## Comparing with the older function
 `compare` goes through every pair in both directions, and lists the corrections. `--from` keeps to
@@ -150,9 +176,16 @@ Proved:
 - **`compare` misses no correction.** If it succeeds, it has compared each speaker with everyone
   else, by the label that Python returned for that pair. A label is corrected exactly when a term
   that was found differs from it, and each such pair is handed over to be printed with its paths.
+- **`children` lists every child that the person has in a line, once, and nobody else.** Each is
+  among the sons or the daughters by their sex, and is marked adopted just if not born to the person.
+- **A row of children is called eldest first just if each is known to be elder than the next.** Then
+  it's in the true order, so long as the dates and ranks are true. This is checked on every call,
+  and the check is what's proved. That the sort finds such an order if there is one is only tested.
 
 Only tested, on generated clans:
-- All that the two commands print, including the totals, against a plain search of every walk.
+- All that `term` and `compare` print, including the totals, against a plain search of every walk.
+- All that `children` prints, against the true order of birth. A row whose order is unknown reverses
+  no pair whose order is known, and no other order of it could have been called eldest first.
 - Generated general rows give the terms and lines, and keep the ties, that spelling them out does.
 - A general row is accepted just if some exact row that it stands for is.
 - No path is given twice, and renumbering doesn't change the order of the terms.
