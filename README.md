@@ -140,9 +140,14 @@ spelled out. The other ties have no term and can run to millions, so one stands 
 distance in generations.
 
 ## What's proved, and what's tested
-The proofs begin with the rows of the two files, once their cells have been read, and end where an
-answer is handed over to be worded. They hold for every clan and table, but only in a run that
-finishes: nothing proves that the program won't crash or run out of time or memory.
+The proofs hold for every clan and table, within these limits:
+- Reading the files' cells and wording the answers are only tested. So is keeping every row of the
+  table, in the file's order.
+- Nothing proves that the program won't crash or run out of time or memory.
+- In the proofs and tests, a person is *known* to be elder than another in just two ways. Either
+  their two dates settle it, however the missing months and days are filled in, or both are ranked
+  sons, or ranked daughters, of one birth father. **So a rank, even 1, isn't used against a sibling
+  who has none.** REVIEWS.md has two bugs of that kind.
 
 Proved:
 - **The clan is what the records say.** It has each sex, date, rank, parent and marriage in them,
@@ -157,30 +162,29 @@ Proved:
 - **No closest path is missed,** unless it has more than six links and no term. Then another like
   it is given, of the same length and generation. Two people who are linked in a line always get a
   path in it.
-- **The steps describe the path.** Each names the right kin and person, says adoptive just if it
-  crosses an adoption, and is compared with the latest person of its generation.
-- **Birth order isn't guessed.** A step says elder or younger only if the two dates settle it
-  however their missing parts are filled in, or the two are ranked sons, or ranked daughters, of
-  one father. A row that says elder or younger is used only if the step says the same.
+- **The steps describe the path.** Each names the right kin and person, and says adoptive just if it
+  crosses an adoption. Elder and younger refer to the latest person of that generation on the path.
+- **Birth order isn't guessed.** A step says elder or younger only if that's known. A row of the table
+  that says elder or younger is used only if the step says the same.
 - **A term is that of the first exact row that fits the steps, or else of the first general row,**
   and there's none only if no row fits. A general row's line comes with its term.
 - **A general row gives its term only to a path that has its steps and is at its distance.** A
   closest path that it fits is always given, however long.
-- **Adding general rows never changes or removes a term that an exact row gave.** This takes it that
-  the exact rows are read in the same order as before, which is only tested.
+- **Adding general rows never changes or removes a term that an exact row gave.**
 - **Renumbering or reordering the records neither adds nor removes a term** between two people, and
-  changes no distance in generations. In the birth line, nor does adding or removing an adoption.
-- **The reverse lookup finds the way back.** For each path, it has one in the same line that goes
-  down as many generations as that went up. It's the same path backwards, unless that has more than
-  six links and no term.
+  changes no distance in generations.
+- **Adding or removing an adoption changes no term or distance in the birth line.**
+- **The reverse lookup finds the way back.** If a path goes up two generations, the reverse lookup
+  has one in the same line that goes down two, and so for any number. It's the same path backwards,
+  unless the way back has more than six links and no term.
 - **`compare` misses no correction.** If it succeeds, it has compared each speaker with everyone
   else, by the label that Python returned for that pair. A label is corrected exactly when a term
   that was found differs from it, and each such pair is handed over to be printed with its paths.
 - **`children` lists every child that the person has in a line, once, and nobody else.** Each is
   among the sons or the daughters by their sex, and is marked adopted just if not born to the person.
 - **A row of children is called eldest first just if each is known to be elder than the next.** Then
-  it's in the true order, so long as the dates and ranks are true. This is checked on every call,
-  and the check is what's proved. That the sort finds such an order if there is one is only tested.
+  it's in the true order, so long as the dates and ranks are true. The row is checked on every call,
+  after it's sorted, and that check is proved. The sorting is only tested.
 
 Only tested, on generated clans:
 - All that `term` and `compare` print, including the totals, against a plain search of every walk.
@@ -191,8 +195,9 @@ Only tested, on generated clans:
 - No path is given twice, and renumbering doesn't change the order of the terms.
 - Of the ties that may be dropped, just one of each kind is given at each distance.
 - An adoption doesn't change which of the long ties is shown in the birth line.
-- A clan is refused for its ranks just if they repeat or contradict its dates, and the sound clans
-  are accepted. Nothing proves that a sound file gets past all of the checks.
+- A clan is refused for its ranks just if two ranked sons, or two ranked daughters, of one father
+  share a rank or are dated in the opposite order.
+- Sound clans are accepted. Nothing proves that a sound file gets past all of the checks.
 - A refusal for a parent's date or for a marriage gives the right line, and names both people.
 - A path, written as a row of the table, is accepted and names that path.
 - Extra columns, and spaces around cells, change nothing that's read.
