@@ -60,3 +60,55 @@ Each of these was seen, and each follows README.md or NOTES.md, but could put a 
 - **If the editors' real function returns `None` for a pair, `compare` panics** with exit code 101,
   where README.md gives 1 for a failure of that function. An exception does give 1. The committed
   function never returns `None`, so this was seen in a changed copy.
+
+## 2027-01-09, a second review, of d680f69
+The code hasn't changed since the review above, so its two bugs are still open.
+
+### What was tried
+- The shipped table against what README.md and NOTES.md say of it, for every man and wife in six
+  generated clans of 292 to 629, with second wives. Three also had the wives' own families. Each of
+  its terms keeps to one sex and one distance.
+- 6,000 runs on damaged clans and on tables with random rows added. Each exited with 0, or with 2 and
+  nothing on standard output.
+- Rare and private-use characters in names, 64-bit numbers, CR line ends, notes of many lines, a
+  table of 33,034 rows, and a cycle of 300,000 adoptions.
+- The program moved, linked, run eight times at once and interrupted, and run with an empty or
+  misleading Python environment or with another kinship.py in the current folder.
+- A clan of 2.6 million in 30 generations: `children` took 3 s, `term` 8 s and `compare --from` 54 s,
+  in at most 3 GB. Every pair of 3,321 people took 80 s and 13 MB.
+
+### Bugs
+**1. A wife has no term for her husband's descendants by another wife,** so `compare` doesn't
+correct her labels for them. Add a second wife of 陈文礼 #3 to book/clan.csv.
+
+    41,郑氏,F,2,1856,,,,,,3,
+
+- *Right answer:* `term CLAN book/terms.csv 41 17` gives 儿子, and `41 33` gives 孙子. NOTES.md says
+  that in book/terms.csv "a wife calls her husband's male line as he does", and its only exceptions
+  are his parents, his brothers and sisters, and his brothers' wives. #33 does call her 祖母.
+- *What it did:* `no term for "husband > son"`, and the same for his daughter, his son's wife and
+  the later generations. `compare --from 41` lists no correction for her old label of 侄子 for his son
+  #17, or of 侄女 for his daughter #19 and his son's wife #29. They count as `not in the table`.
+- An only wife also gets no term for a child whose `mother` is blank.
+- This is a bug by NOTES.md alone. README.md and the ticket for general rows promise a wife's terms
+  only through her husband's father or brother, so the owner may prefer to narrow NOTES.md.
+
+### For the owner to decide
+Each of these was seen, and follows the rules as they're written.
+- **Recording the wives' families can take away terms, and their corrections.** 陈永泰 #33 calls
+  刘氏 #28 堂伯母, and `compare` corrects his old label of 姑母. Record that #28 and his mother #29 are
+  two brothers' daughters, and he has no term for her, and the correction isn't listed. A shorter
+  path with no term hides the one that has a term. In the three intermarried clans, a man had no term
+  for 20 of 1,546 blood kin in his male line, or for 93 of 1,188 of its wives.
+- **Full siblings are called 同母兄 and so on if their father isn't in the clan,** which a reader takes
+  to mean different fathers. Remove 周启山 #10, who married a daughter of the clan, and blank the cells
+  that refer to him. 周秀云 #25 then calls her brother #24 同母兄, and her son #36 has no term for him.
+- **An adopted daughter-in-law calls her mother-in-law 父之妻 in the adoptive line,** if she has only
+  an `adoptive_father`. Give 赵氏 #29 the adoptive father 3, and look up `29 7`. That line doesn't give
+  婆婆, though its path has just as few links, and `7 29` has no term in it. The birth line is right.
+- **A name that looks the same may not count as shared.** With one 陈盛 and one `陈　盛`, padded with a
+  full-width space, `children CLAN 陈盛` answers for the first and doesn't warn. So it is with 陈文礼 and
+  a copy that has the radical ⽂ (U+2F42), as text from a PDF may.
+- **Three harmless things refuse the whole clan,** each with a message and a line: a blank
+  `generation`, even for `children`, which doesn't use it; a line of only spaces; and a space
+  outside a cell's quotes.
