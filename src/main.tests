@@ -241,6 +241,37 @@ test "an adopted daughter can marry a son of the house" with scenarios {
   })
 }
 
+test "a first son isn't made the younger brother of a son who has no rank" with scenarios {
+  with_book(() => {
+    write_file("early", clan_text.replace("陈世康,M,3,1879,2,", "陈世康,M,3,1869,,"))
+    expect run_command("term early terms 21 20")
+      == refused("early:21: 陈世康 #20 has no rank, and no free rank fits their date")
+    expect_clan_refused(
+      ["1,父,M,1,,,,,,,", "2,甲,M,2,1870,1,1,,,,", "3,乙,M,2,1869,,1,,,,"],
+      "4: 乙 #3 has no rank, and no free rank fits their date",
+    )
+  })
+}
+
+test "children who have no rank can't outnumber the ranks that are free" with scenarios {
+  with_book(() => {
+    expect_clan_refused(
+      ["1,父,M,1,,,,,,,", "2,甲,M,2,1880,1,1,,,,", "3,乙,M,2,1881,,1,,,,", "4,丙,M,2,1882,2,1,,,,"],
+      "4: 乙 #3 has no rank, and no free rank fits their date",
+    )
+    expect_clan_refused(
+      [
+        "1,父,M,1,,,,,,,",
+        "2,甲,F,2,,1,1,,,,",
+        "3,乙,F,2,1881,,1,,,,",
+        "4,丙,F,2,1883,,1,,,,",
+        "5,丁,F,2,1885,3,1,,,,",
+      ],
+      "5: 丙 #4 has no rank, and no free rank fits their date",
+    )
+  })
+}
+
 // The younger son has the earlier record.
 const two_sons: List<Str> = [
   "1,父,M,1,,,,,,,", "2,次,M,2,,2,1,,,,", "3,长,M,2,,1,1,,,,", "4,客,M,1,,,,,,,",
