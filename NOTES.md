@@ -25,6 +25,9 @@
 11. A table with no `+` and no `distance` column gives the answers that it gave before there were
     general rows.
 12. In `children`, each line lists every child that the person has in it, once, and nobody else.
+13. A clan is refused for its ranks just if they can't be true: a birth father's sons, or his
+    daughters, can't all be given ranks, keeping those that they have, without repeating one or
+    contradicting their dates.
 
 ## Other rules
 - Birth order comes from the two people's own records. It isn't inferred through a third person,
@@ -42,9 +45,11 @@
 - Within a line, paths with terms come first, and then the shortest. `compare` follows the order
   of the clan's rows. If both lines have the same paths, they're printed once, as "both lines".
 - A path with no term is shown with the words of the row that would name it.
-- A clan is also refused for a repeated or missing record number, a parent of the wrong sex, someone
-  who is their own spouse or ancestor, or a father's sons or daughters whose ranks repeat or
-  contradict their dates. Only one mistake is reported, whoever is being looked up.
+- A clan is also refused for a repeated or missing record number, a parent of the wrong sex, or
+  someone who is their own spouse or ancestor. Only one mistake is reported, whoever is being looked
+  up.
+- If several unranked children compete for too few ranks, the earliest born get them, and the message
+  names the first who is left over. The wrong record may be any of theirs, or a ranked sibling's.
 - A table is refused for an exact row that an earlier exact row hides, an order or an adoption on a
   step that can't have one, or `father > son` in place of `brother`.
 - Whether one general row hides another goes by their distances as they're written. So

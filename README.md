@@ -76,6 +76,11 @@ ignored. So are spaces and invisible marks around a cell, including full-width o
 | adoptive_father, adoptive_mother | If either is given, these replace both parents in the adoptive line |
 | spouses | Numbers with spaces between. A marriage needs to be on only one of the two records |
 
+**Ranks count every son, or every daughter, even those who died young.** They may have gaps, since
+not every child has a record. A clan is refused if the blank ranks of a birth father's sons, or of
+his daughters, can't be filled in without repeating a rank or contradicting their dates. So a son
+with no rank can't be dated before rank 1, or between ranks 1 and 2. The message names one such child.
+
 An adoption by one parent replaces both. So when a son is adopted by his father's other wife, give
 the birth father as `adoptive_father` too, or he'll have no father in the adoptive line.
 
@@ -195,8 +200,8 @@ Only tested, on generated clans:
 - No path is given twice, and renumbering doesn't change the order of the terms.
 - Of the ties that may be dropped, just one of each kind is given at each distance.
 - An adoption doesn't change which of the long ties is shown in the birth line.
-- A clan is refused for its ranks just if two ranked sons, or two ranked daughters, of one father
-  share a rank or are dated in the opposite order.
+- A clan is refused for its ranks just if they can't be true, against a search of every way to fill
+  them in. A child who is named for a blank rank is one who doesn't fit.
 - Sound clans are accepted. Nothing proves that a sound file gets past all of the checks.
 - A refusal for a parent's date or for a marriage gives the right line, and names both people.
 - A path, written as a row of the table, is accepted and names that path.

@@ -64,6 +64,10 @@ pub table latest(date: BirthDate) -> FullDate {
   :on_day(year, month, day) => (year, month, day)
 }
 
+// The first and the last day of a birth. With no date, they're outside every date in a book.
+pub fn Birth.born_from(self) -> FullDate { @date.map(earliest) else (0, 1, 1) }
+pub fn Birth.born_by(self) -> FullDate { @date.map(latest) else (9999, 12, 31) }
+
 spec fn could_be(date: BirthDate, actual: FullDate) -> Bool {
   match date {
     :in_year(year) => actual.0 == year and 1 <= actual.1 <= 12 and 1 <= actual.2 <= 31

@@ -2,9 +2,6 @@
 import ./birth { Birth, FullDate, seniority }
 import ./clan { Id, Person }
 
-// Later than any date in a book.
-const no_date: FullDate = (9999, 12, 31)
-
 // For people of one sex. Nobody comes before someone who is known to be elder.
 //
 // `seniority` can't drive a sort, since it leaves some pairs open. So this goes by the last day
@@ -22,10 +19,10 @@ pub fn sorted(people: [Person], ids: [Id]) -> List<Id> {
 fn last_possible_days(people: [Person], by_rank: [Id]) -> Map<Id, FullDate> {
   var days = Map<Id, FullDate>(), by_father = Map<Id, FullDate>()
   for id in reverse by_rank {
-    Birth { father, rank, date, .. } = people[id].birth
-    var day = date.map(birth.latest) else no_date
+    Birth { father, rank, .. } = people[id].birth
+    var day = people[id].birth.born_by()
     if rank is not none and father is some(man) {
-      day = min(day, by_father.get(man) else no_date)
+      day = min(day, by_father.get(man) else day)
       by_father[man] = day
     }
 

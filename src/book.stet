@@ -3,6 +3,7 @@ import graph
 import unicode
 import ./birth { Birth, BirthDate, Rank, Sex }
 import ./clan { Clan, Id, Line, Parents, Person, are_marriages_mutual, has_real_parents }
+import ./ranks
 import ./records { Record, RecordNumber }
 import ./sheet { Mistake }
 import ./tree { Hop, is_recorded }
@@ -264,19 +265,33 @@ fn Book.check_ancestry(self, line: Line) {
   }
 }
 
-// One father's sons, or his daughters, need different ranks, which agree with their dates.
+// One father's sons, or his daughters, need different ranks, which agree with their dates. That
+// goes for the ranks that are blank too.
 fn Book.check_ranks(self) {
-  var families = Map<(Id, Sex), List<(Rank, Id)>>()
+  var ranked = Map<(Id, Sex), List<(Rank, Id)>>(), unranked = Map<(Id, Sex), List<Id>>()
   for id, person in @clan.people {
-    if person.birth.father is some(father) and person.birth.rank is some(rank) {
-      families.get_or_insert((father, person.birth.sex), []).push((rank, id))
+    family = (person.birth.father else continue, person.birth.sex)
+    match person.birth.rank {
+      some(rank) => ranked.get_or_insert(family, []).push((rank, id))
+      none => unranked.get_or_insert(family, []).push(id)
     }
   }
 
-  for _, siblings in families { @check_siblings(siblings.sorted().map(((_, id)) => id)) }
+  for _, siblings in ranked { @check_given_ranks(siblings.sorted().map(((_, id)) => id)) }
+  for family, siblings in ranked {
+    if unranked.get(family) is some(others) {
+      @check_blank_ranks(siblings.map(((_, id)) => id) + others)
+    }
+  }
 }
 
-fn Book.check_siblings(self, by_rank: [Id]) {
+fn Book.check_blank_ranks(self, siblings: [Id]) {
+  by_date = siblings.sorted_by(id => @clan.people[id].birth.born_by())
+  id = by_date[ranks.misfit(by_date.map(each => @clan.people[each].birth)) else return]
+  fail mistake(@records[id], "{@label(id)} has no rank, and no free rank fits their date")
+}
+
+fn Book.check_given_ranks(self, by_rank: [Id]) {
   // Of the siblings so far, this is the one whose date begins last.
   var last_born: (BirthDate, Id)? = none
   for at, id in by_rank {

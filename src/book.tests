@@ -57,6 +57,11 @@ test "ranks have to agree with dates, even past a brother whose date is vague or
     == "accepted"
 }
 
+test "there's always room after the last rank, however large it is" {
+  last = "2,甲,M,2,1900,{Int.max_value()},1,,,,"
+  expect complaint([father, last, "3,乙,M,2,1899,,1,,,,", "4,丙,M,2,1901,,1,,,,"]) == "accepted"
+}
+
 // Each date can stand for any day from its first to its last, which are written as YMMDD.
 table SampleDate | cell: Str    | first: Int | last: Int {
   blank          | ""           | 0          | 99999

@@ -58,6 +58,19 @@ timeout 20 "$PROGRAM" children clan.csv 0 > out
 awk 'BEGIN { printf "p0 #0\n  both lines:\n    sons, eldest first: "
   for (n = 100000; n > 1; n--) printf "p%d #%d, ", n, n; print "p1 #1" }' | cmp - out
 
+# The first 50,000 ranks are taken, so the sons who have none just fit before the last.
+echo "100,000 brothers, half of them dated and unranked, and then one too many"
+make_clan 'person(0, "M"); for (n = 1; n <= 50000; n++) person(n, "M", n, 0)
+  for (n = 50001; n < 100000; n++) print n ",p" n ",M,1," (1000 + n % 1000) ",,0,,,,"
+  print "100000,p,M,1,3000,100000,0,,,,"'
+timeout 20 "$PROGRAM" term clan.csv "$terms" 100000 99999 > out
+grep -q 'both lines: 兄,' out
+echo 100001,p,M,1,2000,,0,,,, >> clan.csv
+status=0
+timeout 20 "$PROGRAM" children clan.csv 0 > out 2> error || status=$?
+test "$status" = 2
+grep -q '^kinship: clan.csv:100003: p #100001 has no rank' error
+
 echo "a mother of 100,000 sons, each ranked first by a father of his own"
 make_clan 'person(0, "F")
   for (n = 1; n < 200000; n += 2) { person(n, "M"); person(n + 1, "M", 1, n, 0) }'
