@@ -161,6 +161,9 @@ Proved:
   to 9998, a dated child is 10 to 100 years after each dated birth parent, and nobody is married to
   a birth parent. The last two checks refuse no other clan. That a year has to be written with three
   or four digits is only tested, on every string of up to five digits.
+- **The check of blank ranks passes one father's sons, or his daughters, just if the blanks can be
+  filled in.** Gathering those children, the earlier check of the ranks that are given, and which
+  child is named are only tested.
 - **Each path is real, keeps to its line, and is one of the closest,** as "Which path" has it. In
   the birth line no step is adoptive, and in the adoptive line an adopted person's only parents are
   the adoptive ones.

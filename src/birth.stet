@@ -92,7 +92,7 @@ pub fn BirthDate.is_surely_before(self, other: BirthDate) -> Bool {
   latest(self) < earliest(other)
 }
 
-spec fn dated_before(a: Birth, b: Birth) -> Bool {
+pub spec fn dated_before(a: Birth, b: Birth) -> Bool {
   a.date is some(first) and b.date is some(second) and first.is_surely_before(second)
 }
 
