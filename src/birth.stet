@@ -96,13 +96,19 @@ pub spec fn dated_before(a: Birth, b: Birth) -> Bool {
   a.date is some(first) and b.date is some(second) and first.is_surely_before(second)
 }
 
+pub spec fn could_rank(birth: Birth, actual: i128) -> Bool {
+  actual >= 1 and if birth.rank is some(given) { actual == given }
+}
+
+// Whether the two are ranked together, and `a` comes first however a blank rank is filled in.
 spec fn ranked_before(a: Birth, b: Birth) -> Bool {
   a.father is not none
     and a.father == b.father
     and a.sex == b.sex
-    and a.rank is some(first)
-    and b.rank is some(second)
-    and first < second
+    and a.rank != b.rank
+    and every first: i128, second: i128 {
+      if could_rank(a, first) and could_rank(b, second) and first != second { first < second }
+    }
 }
 
 // Says whether `relative` is elder or younger than `other`, and is none if that's unknown.

@@ -53,12 +53,9 @@ fn closest(clan: [Invented], walks: [Walk]) -> List<Walk> {
 }
 
 fn is_known_older(a: Invented, b: Invented) -> Bool {
-  if a.father is not none
-      and a.father == b.father
-      and a.is_male == b.is_male
-      and a.rank is some(first)
-      and b.rank is some(second) {
-    return first < second
+  if a.father is not none and a.father == b.father and a.is_male == b.is_male {
+    if a.rank == 1 or b.rank == 1 { return b.rank != 1 }
+    if a.rank is some(first) and b.rank is some(second) { return first < second }
   }
 
   a_parts = a.born.split('-').filter_map(part => part.to_int())

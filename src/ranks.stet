@@ -1,7 +1,7 @@
 // Decides whether the blank ranks of one father's sons, or of his daughters, can be filled in.
 part proofs/ranks
 
-import ./birth { Birth, dated_before }
+import ./birth { Birth, could_rank, dated_before }
 
 // A rank that's been filled in. It may come after the largest that a record can hold.
 type Place = i128
@@ -10,9 +10,7 @@ type Place = i128
 // and contradict no dates.
 spec fn is_filling(siblings: [Birth], ranks: [Place]) -> Bool {
   ranks.size == siblings.size
-    and (every at, child in siblings {
-      ranks[at] >= 1 and if child.rank is some(given) { ranks[at] == given }
-    })
+    and (every at, child in siblings { could_rank(child, ranks[at]) })
     and every a in 0..ranks.size {
       every b in 0..ranks.size {
         (a == b or ranks[a] != ranks[b])
