@@ -1,9 +1,7 @@
 # Notes
 
 ## Open questions
-- **How should `children` head a row whose order the records don't settle?** The ticket heads any two
-  or more `eldest first`, but there that would be a guess, against rule 2. So such a row is headed
-  `sons, order unknown:` or `daughters, order unknown:`. The wording is ours.
+None.
 
 ## Rules that must always hold
 1. Renumbering the records never changes a term.

@@ -81,6 +81,9 @@ not every child has a record. A clan is refused if the blank ranks of a birth fa
 his daughters, can't be filled in without repeating a rank or contradicting their dates. So a son
 with no rank can't be dated before rank 1, or between ranks 1 and 2. The message names one such child.
 
+Rank 1 is elder than each other child of that sex and birth father, ranked or not. No other rank says
+anything against a blank one.
+
 An adoption by one parent replaces both. So when a son is adopted by his father's other wife, give
 the birth father as `adoptive_father` too, or he'll have no father in the adoptive line.
 
@@ -150,9 +153,8 @@ The proofs hold for every clan and table, within these limits:
   table, in the file's order.
 - Nothing proves that the program won't crash or run out of time or memory.
 - In the proofs and tests, a person is *known* to be elder than another in just two ways. Either
-  their two dates settle it, however the missing months and days are filled in, or both are ranked
-  sons, or ranked daughters, of one birth father. **So a rank, even 1, isn't used against a sibling
-  who has none.** REVIEWS.md has two bugs of that kind.
+  their two dates settle it, however the missing months and days are filled in, or they're sons, or
+  daughters, of one birth father and their two ranks settle it, however a blank one is filled in.
 
 Proved:
 - **The clan is what the records say.** It has each sex, date, rank, parent and marriage in them,

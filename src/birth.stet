@@ -130,6 +130,11 @@ pub fn seniority(relative: Birth, other: Birth) -> Seniority? {
       and not ranked_before(other, relative)
   }
 
+  proof {
+    open_ranks_settle_nothing(relative, other)
+    open_ranks_settle_nothing(other, relative)
+  }
+
   by_date(relative, other) else by_rank(relative, other)
 }
 
@@ -145,9 +150,24 @@ fn by_rank(relative: Birth, other: Birth) -> Seniority? {
   if relative.father is none or relative.father != other.father { return none }
   if relative.sex != other.sex { return none }
 
-  rank = try relative.rank
-  other_rank = try other.rank
-  if rank < other_rank { :elder } else if rank > other_rank { :younger } else { none }
+  match (relative.rank, other.rank) {
+    (some(rank), some(other_rank)) if rank < other_rank => :elder
+    (some(rank), some(other_rank)) if rank > other_rank => :younger
+    (some(1), none) => :elder
+    (none, some(1)) => :younger
+    else => none
+  }
+}
+
+// A blank rank could be the one just after a sibling's, and it could be 1 if that's free.
+proof fn open_ranks_settle_nothing(a: Birth, b: Birth) {
+  claim if ranked_before(a, b) {
+    a.rank is some(first) and if b.rank is some(second) { first < second } else { first == 1 }
+  }
+
+  early = i128(b.rank else 1)
+  late = if a.rank is some(given) { i128(given) } else { early + 1 }
+  prove could_rank(a, late) and could_rank(b, early)
 }
 
 // Two people never each call the other elder, and if one is elder, the other is younger.

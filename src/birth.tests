@@ -43,6 +43,13 @@ test "rank decides between twins, and between brothers with no dates" {
   expect seniority(son(7, 3), son(7, 2)) == :younger
 }
 
+test "rank 1 is elder than a blank rank, and no other rank says anything against one" {
+  expect seniority(son(7, 1), son(7)) == :elder and seniority(son(7), son(7, 1)) == :younger
+  expect seniority(son(7, 2), son(7)) is none and seniority(son(7), son(7, 9)) is none
+  expect seniority(son(7, 1), son(8)) is none and seniority(son(rank: 1), son()) is none
+  expect seniority(son(7, 1), Birth { ..son(7), sex: :female }) is none
+}
+
 test "rank says nothing about cousins, or about a brother and a sister" {
   expect seniority(son(7, 1), son(8, 5)) is none
   expect seniority(son(rank: 1), son(rank: 2)) is none

@@ -15,15 +15,19 @@ pub fn sorted(people: [Person], ids: [Id]) -> List<Id> {
   order
 }
 
-// A ranked child was born no later than any of the same father's who are ranked after.
+// A ranked child was born no later than any of the same father's who are ranked after, and rank 1
+// no later than any at all.
 fn last_possible_days(people: [Person], by_rank: [Id]) -> Map<Id, FullDate> {
-  var days = Map<Id, FullDate>(), by_father = Map<Id, FullDate>()
+  var days = Map<Id, FullDate>(), of_ranked = Map<Id, FullDate>(), of_all = Map<Id, FullDate>()
   for id in reverse by_rank {
     Birth { father, rank, .. } = people[id].birth
     var day = people[id].birth.born_by()
-    if rank is not none and father is some(man) {
-      day = min(day, by_father.get(man) else day)
-      by_father[man] = day
+    if father is some(man) {
+      of_all[man] = min(day, of_all.get(man) else day)
+      if rank is not none {
+        of_ranked[man] = min(day, of_ranked.get(man) else day)
+        day = if rank == 1 { of_all[man] } else { of_ranked[man] }
+      }
     }
 
     days[id] = day

@@ -33,6 +33,12 @@ test "a rank can settle one pair, and dates the next" {
   expect order_of([",2,101", "1880,1,101", "1870,7,102"]) == ([2, 1, 0], true)
 }
 
+test "a first son goes before his unranked brothers, and before whoever they're elder than" {
+  expect order_of(["1880,,102", "1870,,101", ",1,101"]) == ([2, 1, 0], true)
+  expect order_of(["1870-01,,101", "1870,1,101"]) == ([1, 0], true)
+  expect order_of(["1870,,101", ",2,101", ",1,101"]) == ([2, 0, 1], false)
+}
+
 test "an order that the records leave open isn't eldest first" {
   expect order_of([",,101", ",,101"]) == ([0, 1], false)
   expect order_of(["1870-04-09,,101", "1870-04-09,,101"]) == ([0, 1], false)
