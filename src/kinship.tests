@@ -68,13 +68,13 @@ test "a term implies an order just if its row asks for that order, of the relati
 const shipped_terms: Terms = Terms.parse(terms_text)
 const no_terms: Terms = Terms.parse("path,term")
 
-// The shipped table's term for such steps as "father elder-brother ".
+// The shipped table's term for such steps as "father elder-brother adoptive-son ".
 fn shipped_term(words: Str) -> Text? {
   path = words.words().map(word => {
     (order, kin) = word.cut('-')
     Step {
       kin: Kin.from_name(kin else order) else panic("{word} isn't a step"),
-      is_adoptive: false,
+      is_adoptive: order == "adoptive",
       person: 0,
       peer: none,
       seniority: Seniority.from_name(order),
@@ -98,9 +98,15 @@ fn collateral(fathers: Int, children: Int, order: Str) -> List<Text> {
 
 const depths: List<Int> = [0, 1, 2, 3, 4, 5, 6, 7, 8, 9, 10, 11, 12, 1_200]
 
-// The male line's paths that start with a father or a sibling.
+// The paths to each man of the male line, above, beside or below, and to his wife and his daughter.
 fn male_line() -> List<Text> {
   var paths = List<Text>()
+  for sons in depths {
+    for end in ["son", "son wife", "daughter"] {
+      paths.extend(["son ".repeat(sons) + end, "adoptive-" + "son ".repeat(sons) + end])
+    }
+  }
+
   for fathers in depths {
     for end in ["", "wife", "mother"] { paths.push("father ".repeat(fathers + 1) + end) }
     for children in depths {
@@ -113,9 +119,7 @@ fn male_line() -> List<Text> {
 }
 
 test "the shipped table names the whole male line, with the order known or not" {
-  descendants =
-    depths.flat_map(sons => ["son", "son wife", "daughter"].map(end => "son ".repeat(sons) + end))
-  for path in male_line() + descendants { expect shipped_term(path) is not none }
+  for path in male_line() { expect shipped_term(path) is not none }
 }
 
 test "a wife calls her husband's line as he does, unless she has a term of her own" {
