@@ -138,7 +138,8 @@ adoption. A row may have each once, with `father+` first, and they take no other
   that's written differently take all of its paths.
 
 book/terms.csv names the whole male line at any distance: each man, his wife and his daughter, and
-each ancestor's mother. It also names them for a wife, through her husband's father or brother.
+each ancestor's mother. It also names them for a wife, including her husband's children by another
+wife and his male line below them, whom she calls just as he does.
 
 **Which path.** The closest by descent is always given, and the closest by marriage too unless it's
 longer. The closer path has fewer links between parent and child or husband and wife, or else fewer

@@ -429,3 +429,20 @@ husband > father+ > brother > son+ > daughter,族玄孙女,4 below
 husband > father+ > brother > son+,族远孙,5+ below
 husband > father+ > brother > son+ > wife,族远孙媳,5+ below
 husband > father+ > brother > son+ > daughter,族远孙女,5+ below
+husband > adoptive son,嗣子,
+husband > adoptive daughter,养女,
+husband > son,儿子,
+husband > daughter,女儿,
+husband > son > son,孙子,
+husband > son > daughter,孙女,
+husband > son > son > son,曾孙,
+husband > son > son > daughter,曾孙女,
+husband > son > son > son > son,玄孙,
+husband > son > son > son > daughter,玄孙女,
+husband > son > wife,儿媳,
+husband > son > son > wife,孙媳,
+husband > son > son > son > wife,曾孙媳,
+husband > son > son > son > son > wife,玄孙媳,
+husband > son+,远孙,5+ below
+husband > son+ > wife,远孙媳,5+ below
+husband > son+ > daughter,远孙女,5+ below
