@@ -1,5 +1,5 @@
 // Proves the rules about general rows. None of this runs.
-import ./clan { Clan, Id }
+import ./clan { Id }
 import ./distance { is_at }
 import ./kinship { Relation, are_relations, is_sound }
 import ./routes { height, is_closest }
@@ -27,7 +27,7 @@ pub proof fn general_term_has_its_rows_steps_and_distance(
     }
   }
 
-  steps_rise_with_route(tree.clan, relation.route, relation.steps)
+  steps_rise_with_route(tree, relation.route, relation.steps)
 }
 
 // A closest path that any row names is given, however long it is and however many tie with it.
@@ -42,20 +42,18 @@ pub proof fn named_path_is_given(
   path: [Step],
 ) {
   require ties.is_for(terms) and are_relations(tree, terms, ties, speaker, relative, found)
-  require is_closest(tree, speaker, relative, route) and describes(tree.clan, route, path)
+  require is_closest(tree, speaker, relative, route) and describes(tree, route, path)
   require any entry in terms.entries { fits(entry, path) }
   claim any relation in found {
     relation.route == route and relation.steps == path and relation.term is not none
   }
 
-  if ties.is_spare(tree.clan, route) {
-    spare_route_fits_no_row(ties, terms, tree.clan, route, path)
-  }
+  if ties.is_spare(tree, route) { spare_route_fits_no_row(ties, terms, tree, route, path) }
 
   prove every relation in found {
     if relation.route == route { relation.steps == path }
   } by {
-    route_has_one_description(tree.clan, route, relation.steps, path)
+    route_has_one_description(tree, route, relation.steps, path)
   }
 }
 
@@ -96,21 +94,21 @@ pub proof fn general_rows_change_no_exact_term(
   }
 }
 
-proof fn steps_rise_with_route(clan: Clan, route: [Hop], path: [Step]) {
-  require describes(clan, route, path)
+proof fn steps_rise_with_route(tree: Tree, route: [Hop], path: [Step]) {
+  require describes(tree, route, path)
   claim path.sum(step => step.kin.rise) == height(route)
 
   if path.last() is some(step) {
-    steps_rise_with_route(clan, route[..route.size - step.kin.hop_count], path[..path.size - 1])
+    steps_rise_with_route(tree, route[..route.size - step.kin.hop_count], path[..path.size - 1])
   }
 }
 
-proof fn route_has_one_description(clan: Clan, route: [Hop], a: [Step], b: [Step]) {
-  require describes(clan, route, a) and describes(clan, route, b)
+proof fn route_has_one_description(tree: Tree, route: [Hop], a: [Step], b: [Step]) {
+  require describes(tree, route, a) and describes(tree, route, b)
   claim a == b
 
   if a.last() is some(step) and b.last() is some(twin) {
     rest = route[..route.size - step.kin.hop_count]
-    route_has_one_description(clan, rest, a[..a.size - 1], b[..b.size - 1])
+    route_has_one_description(tree, rest, a[..a.size - 1], b[..b.size - 1])
   }
 }

@@ -67,14 +67,14 @@ pub spec fn is_sound(
   relation: Relation,
 ) -> Bool {
   is_closest(tree, speaker, relative, relation.route)
-    and describes(tree.clan, relation.route, relation.steps)
+    and describes(tree, relation.route, relation.steps)
     and is_term_for(terms, relation.steps, relation.term)
     and every step in relation.steps { has_recorded_order(tree.clan, step) }
 }
 
 // Whether the route is there, or else it's spare, and a spare tie at its distance is.
-pub spec fn is_given(clan: Clan, ties: Ties, found: [Relation], route: [Hop]) -> Bool {
-  any relation in found { represents(clan, ties, relation.route, route) }
+pub spec fn is_given(tree: Tree, ties: Ties, found: [Relation], route: [Hop]) -> Bool {
+  any relation in found { represents(tree, ties, relation.route, route) }
 }
 
 // Nothing is made up, no closest route is missed, and people who are related get an answer.
@@ -88,7 +88,7 @@ pub spec fn are_relations(
 ) -> Bool {
   (every relation in found { is_sound(tree, terms, speaker, relative, relation) })
     and (every route: List<Hop> {
-      if is_closest(tree, speaker, relative, route) { is_given(tree.clan, ties, found, route) }
+      if is_closest(tree, speaker, relative, route) { is_given(tree, ties, found, route) }
     })
     and every route: List<Hop> {
       if is_route(tree, speaker, relative, route) { found.size > 0 }
@@ -105,7 +105,7 @@ pub fn Viewpoint.answer(self, relative: Id) -> Answer {
   claim every relation in result.birth {
     every step in relation.steps { not step.is_adoptive }
   } by {
-    steps.birth_line_has_no_adoptive_step(@kinship.birth.clan, relation.route, relation.steps)
+    steps.birth_line_has_no_adoptive_step(@kinship.birth, relation.route, relation.steps)
   }
 
   Answer {
@@ -126,7 +126,7 @@ fn relations(search: Search, terms: Terms, relative: Id) -> List<Relation> {
       is_sound(search.tree, terms, search.start, relative, relation)
     }
 
-    path = steps.along(search.tree.clan, route)
+    path = steps.along(search.tree, route)
     found.push(Relation { term: terms.term_for(path), steps: path, route })
   }
 

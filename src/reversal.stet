@@ -25,7 +25,7 @@ pub proof fn reverse_lookup_finds_the_way_back(
 
   claim every relation in there.in_line(line) {
     is_given(
-      if line is :birth { kinship.birth.clan } else { kinship.adoptive.clan },
+      if line is :birth { kinship.birth } else { kinship.adoptive },
       kinship.ties,
       back.in_line(line),
       way_back(relation.route),
@@ -53,7 +53,7 @@ proof fn way_back_is_given(
   require are_relations(tree, terms, ties, a, b, there)
     and are_relations(tree, terms, ties, b, a, back)
   claim every relation in there {
-    is_given(tree.clan, ties, back, way_back(relation.route))
+    is_given(tree, ties, back, way_back(relation.route))
       and height(way_back(relation.route)) == -height(relation.route)
   } by {
     way_back_is_closest(tree, a, b, relation.route)

@@ -1,5 +1,5 @@
 // Says, for the claims, what a route is and which routes are the closest. None of this runs.
-import ./clan { Clan, Id }
+import ./clan { Id }
 import ./ties { Ties }
 import ./tree { Hop, Tree, is_recorded }
 
@@ -51,10 +51,10 @@ pub spec fn is_closest(tree: Tree, start: Id, end: Id, route: [Hop]) -> Bool {
 }
 
 // A route is given as it is, unless it's spare. Then a spare tie at its distance will do.
-pub spec fn represents(clan: Clan, ties: Ties, given: [Hop], route: [Hop]) -> Bool {
+pub spec fn represents(tree: Tree, ties: Ties, given: [Hop], route: [Hop]) -> Bool {
   given.size == route.size
     and height(given) == height(route)
-    and (given == route or (ties.is_spare(clan, given) and ties.is_spare(clan, route)))
+    and (given == route or (ties.is_spare(tree, given) and ties.is_spare(tree, route)))
 }
 
 // Whether `given` has only the closest routes, stands for all of them, and is empty only if there's
@@ -69,7 +69,7 @@ pub spec fn are_closest_routes(
   (every route in given { is_closest(tree, start, end, route) })
     and (every route: List<Hop> {
       if is_closest(tree, start, end, route) {
-        any each in given { represents(tree.clan, ties, each, route) }
+        any each in given { represents(tree, ties, each, route) }
       }
     })
     and every route: List<Hop> {

@@ -242,7 +242,7 @@ pub fn Search.routes_to(self, end: Id) -> List<List<Hop>> {
 
   prove every route: List<Hop> {
     if is_closest(@tree, @start, end, route) {
-      any at in found { represents(@tree.clan, @ties, @trails[at].route, route) }
+      any at in found { represents(@tree, @ties, @trails[at].route, route) }
     }
   } by {
     closest_is_answered(self, end, route)

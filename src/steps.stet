@@ -1,7 +1,7 @@
 // Turns a route into the steps that a kinship term depends on, such as "father > elder brother".
 import ./birth { Seniority, Sex, seniority }
 import ./clan { Clan, Id }
-import ./tree { Hop, Link, is_recorded }
+import ./tree { Hop, Link, Tree, is_recorded }
 
 // A brother or a sister is another child of the same father, and so is two hops away.
 pub table Kin | rise: Int | hop_count: Size {
@@ -46,24 +46,24 @@ pub spec fn has_recorded_order(clan: Clan, step: Step) -> Bool {
 }
 
 // Whether the steps account for the whole route, in order, and each says the truth of its hops.
-pub spec fn describes(clan: Clan, route: [Hop], steps: [Step]) -> Bool {
+pub spec fn describes(tree: Tree, route: [Hop], steps: [Step]) -> Bool {
   step = steps.last() else return route.size == 0
   step.kin.hop_count <= route.size
-    and describes_end(clan, route, step)
-    and describes(clan, route[..route.size - step.kin.hop_count], steps[..steps.size - 1])
+    and describes_end(tree, route, step)
+    and describes(tree, route[..route.size - step.kin.hop_count], steps[..steps.size - 1])
 }
 
 // Whether the step is right about the route's last hop, or for a sibling, its last two.
-spec fn describes_end(clan: Clan, route: [Hop], step: Step) -> Bool {
+spec fn describes_end(tree: Tree, route: [Hop], step: Step) -> Bool {
   hop = route.last() else return false
-  is_sibling = ends_at_sibling(clan, route)
-  names_kin(step.kin, hop.link, is_male(clan, hop.to), is_sibling)
+  is_sibling = ends_at_sibling(tree, route)
+  names_kin(step.kin, hop.link, is_male(tree.clan, hop.to), is_sibling)
     and step.person == hop.to
     and step.is_adoptive
-      == (crosses_adoption(clan, hop)
-        or (is_sibling and crosses_adoption(clan, route[route.size - 2])))
+      == (crosses_adoption(tree.clan, hop)
+        or (is_sibling and crosses_adoption(tree.clan, route[route.size - 2])))
     and step.peer == (if hop.link is :child { latest_below(route, 0) } else { none })
-    and has_recorded_order(clan, step)
+    and has_recorded_order(tree.clan, step)
 }
 
 pub spec fn names_kin(kin: Kin, link: Link, is_man: Bool, is_sibling: Bool) -> Bool {
@@ -80,10 +80,10 @@ pub spec fn is_male(clan: Clan, id: Id) -> Bool {
 }
 
 // Whether the route ends by going up to a father, and down to a child of his.
-spec fn ends_at_sibling(clan: Clan, route: [Hop]) -> Bool {
+spec fn ends_at_sibling(tree: Tree, route: [Hop]) -> Bool {
   route.size >= 2
     and route[route.size - 2].link is :parent
-    and is_male(clan, route[route.size - 2].to)
+    and is_male(tree.clan, route[route.size - 2].to)
     and route[route.size - 1].link is :child
 }
 
@@ -108,29 +108,29 @@ pub spec fn latest_below(route: [Hop], depth: Int) -> Id? {
   }
 }
 
-pub fn along(clan: Clan, route: [Hop]) -> List<Step> {
-  claim describes(clan, route, result)
-  claim every step in result { has_recorded_order(clan, step) }
+pub fn along(tree: Tree, route: [Hop]) -> List<Step> {
+  claim describes(tree, route, result)
+  claim every step in result { has_recorded_order(tree.clan, step) }
 
   // The path goes up from each of these people, and hasn't yet come back to their generation.
   var left_below = List<Id>()
   var steps = List<Step>()
   for at, hop in route {
-    invariant describes(clan, route[..at], steps)
+    invariant describes(tree, route[..at], steps)
     invariant every depth in 1..route.size + 2 {
       latest_below(route[..at], depth) == left_below.get(left_below.size - depth)
     }
 
     if hop.link is :parent { left_below.push(hop.from) }
     peer = if hop.link is :child { left_below.pop() } else { none }
-    birth = clan.people[hop.to].birth
+    birth = tree.clan.people[hop.to].birth
     var step = Step {
       kin: kin_by(hop.link, birth.sex),
-      is_adoptive: is_adoptive(clan, hop),
+      is_adoptive: is_adoptive(tree.clan, hop),
       person: hop.to,
       peer,
       seniority: if peer is some(other) {
-        seniority(birth, clan.people[other].birth)
+        seniority(birth, tree.clan.people[other].birth)
       } else {
         none
       },
@@ -148,13 +148,14 @@ pub fn along(clan: Clan, route: [Hop]) -> List<Step> {
   steps
 }
 
-pub proof fn birth_line_has_no_adoptive_step(clan: Clan, route: [Hop], steps: [Step]) {
-  require describes(clan, route, steps) and every hop in route { is_recorded(clan, :birth, hop) }
+pub proof fn birth_line_has_no_adoptive_step(tree: Tree, route: [Hop], steps: [Step]) {
+  require describes(tree, route, steps)
+    and every hop in route { is_recorded(tree.clan, :birth, hop) }
   claim every step in steps { not step.is_adoptive }
 
   if steps.last() is some(step) {
     birth_line_has_no_adoptive_step(
-      clan,
+      tree,
       route[..route.size - step.kin.hop_count],
       steps[..steps.size - 1],
     )

@@ -21,10 +21,9 @@ const family: List<Str> = [
 ]
 
 fn steps_between(start: Id, end: Id, line: Line = :birth) -> List<Step> {
-  clan = Book.parse(clan_file(family)).clan
-  tree = Tree(clan, line)
+  tree = Tree(Book.parse(clan_file(family)).clan, line)
   ties = Ties(Terms.parse("path,term"), 9)
-  along(clan, Search(tree, start, ties).routes_to(end)[0])
+  along(tree, Search(tree, start, ties).routes_to(end)[0])
 }
 
 fn path(start: Id, end: Id, line: Line = :birth) -> Text {

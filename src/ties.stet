@@ -1,9 +1,8 @@
 // Says which of the routes that tie have to be given. Intermarriage, or a couple who are linked
 // only through their children, can multiply them at each generation, so not all can be.
-import ./clan { Clan }
 import ./steps { Kin, Step, describes, is_male, names_kin }
 import ./terms { Entry, Pattern, Terms, fits, has_steps }
-import ./tree { Hop }
+import ./tree { Hop, Tree }
 
 // Ties are all given up to this many hops, which reaches a second cousin.
 pub const usual_limit = 6
@@ -105,24 +104,24 @@ fn add_outline(edit stems: List<Stem>, legs: [Leg]) {
 }
 
 // Whether the route takes each of the legs in turn, and goes no further.
-spec fn takes(clan: Clan, route: [Hop], legs: [Leg]) -> Bool {
+spec fn takes(tree: Tree, route: [Hop], legs: [Leg]) -> Bool {
   hop = route.last() else return legs.size == 0
   leg = legs.last() else return false
   before = route[..route.size - 1]
-  names_kin(leg.kin, hop.link, is_male(clan, hop.to), false)
-    and (takes(clan, before, legs[..legs.size - 1]) or (leg.repeats and takes(clan, before, legs)))
+  names_kin(leg.kin, hop.link, is_male(tree.clan, hop.to), false)
+    and (takes(tree, before, legs[..legs.size - 1]) or (leg.repeats and takes(tree, before, legs)))
 }
 
 // Whether the route is long, and neither it nor any route that continues it can have a term. One
 // such route may stand for all that tie with it at its distance.
-pub spec fn Ties.is_spare(self, clan: Clan, route: [Hop]) -> Bool {
-  route.size > @limit and every stem in @stems { not takes(clan, route, stem.legs) }
+pub spec fn Ties.is_spare(self, tree: Tree, route: [Hop]) -> Bool {
+  route.size > @limit and every stem in @stems { not takes(tree, route, stem.legs) }
 }
 
 // Whether these are the positions of just the stems that the route takes.
-pub spec fn Ties.are_stems_of(self, clan: Clan, route: [Hop], positions: [Size]) -> Bool {
+pub spec fn Ties.are_stems_of(self, tree: Tree, route: [Hop], positions: [Size]) -> Bool {
   (every at in positions { at < @stems.size })
-    and every at, stem in @stems { positions.has(at) == takes(clan, route, stem.legs) }
+    and every at, stem in @stems { positions.has(at) == takes(tree, route, stem.legs) }
 }
 
 // The stems that a route with no hops takes.
@@ -162,40 +161,40 @@ pub fn Ties.continuing(self, positions: [Size], kin: Kin) -> List<Size> {
 pub proof fn spare_route_fits_no_row(
   ties: Ties,
   terms: Terms,
-  clan: Clan,
+  tree: Tree,
   route: [Hop],
   path: [Step],
 ) {
-  require ties.is_for(terms) and ties.is_spare(clan, route) and describes(clan, route, path)
+  require ties.is_for(terms) and ties.is_spare(tree, route) and describes(tree, route, path)
   claim every entry in terms.entries { not fits(entry, path) } by {
-    if fits(entry, path) { route_follows_its_row(clan, route, path, entry.path) }
+    if fits(entry, path) { route_follows_its_row(tree, route, path, entry.path) }
   }
 }
 
-proof fn route_follows_its_row(clan: Clan, route: [Hop], path: [Step], row: [Pattern]) {
-  require describes(clan, route, path) and has_steps(path, row)
+proof fn route_follows_its_row(tree: Tree, route: [Hop], path: [Step], row: [Pattern]) {
+  require describes(tree, route, path) and has_steps(path, row)
   require every pattern in row { not pattern.repeats or pattern.kin is :father | :son }
-  claim takes(clan, route, outline_of(row))
+  claim takes(tree, route, outline_of(row))
   claim if (every pattern in row { not pattern.repeats }) { outline_of(row).size == route.size }
 
   if path.last() is some(step) {
     (rest, before) = (route[..route.size - step.kin.hop_count], path[..path.size - 1])
     if has_steps(before, row[..row.size - 1]) {
-      route_follows_its_row(clan, rest, before, row[..row.size - 1])
+      route_follows_its_row(tree, rest, before, row[..row.size - 1])
     } else {
-      route_follows_its_row(clan, rest, before, row)
+      route_follows_its_row(tree, rest, before, row)
     }
   }
 }
 
 // Whether the two routes have the same links, to people of the same sex.
-pub spec fn look_alike(a: Clan, route: [Hop], b: Clan, other: [Hop]) -> Bool {
+pub spec fn look_alike(a: Tree, route: [Hop], b: Tree, other: [Hop]) -> Bool {
   other.size == route.size and every at, hop in route {
-    other[at].link == hop.link and is_male(b, other[at].to) == is_male(a, hop.to)
+    other[at].link == hop.link and is_male(b.clan, other[at].to) == is_male(a.clan, hop.to)
   }
 }
 
-pub proof fn like_routes_are_both_spare(ties: Ties, a: Clan, route: [Hop], b: Clan, other: [Hop]) {
+pub proof fn like_routes_are_both_spare(ties: Ties, a: Tree, route: [Hop], b: Tree, other: [Hop]) {
   require look_alike(a, route, b, other)
   claim ties.is_spare(b, other) == ties.is_spare(a, route)
 }

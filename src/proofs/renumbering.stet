@@ -109,7 +109,7 @@ proof fn moved_route_has_same_steps(
   after: [Step],
 ) {
   require is_same_tree(a, b, shuffle)
-  require describes(a.clan, route, before) and describes(b.clan, shuffle.route(route), after)
+  require describes(a, route, before) and describes(b, shuffle.route(route), after)
   claim after.size == before.size
     and every at in 0..before.size { reads_the_same(before[at], after[at]) }
 
@@ -139,9 +139,9 @@ proof fn moved_route_follows_same_outlines(
   route: [Hop],
 ) {
   require is_same_tree(a, b, shuffle)
-  claim ties.is_spare(b.clan, shuffle.route(route)) == ties.is_spare(a.clan, route)
+  claim ties.is_spare(b, shuffle.route(route)) == ties.is_spare(a, route)
 
-  like_routes_are_both_spare(ties, a.clan, route, b.clan, shuffle.route(route))
+  like_routes_are_both_spare(ties, a, route, b, shuffle.route(route))
 }
 
 proof fn same_tree_has_same_terms(
@@ -170,8 +170,8 @@ proof fn same_tree_has_same_terms(
     moved_route_is_closest(a, b, shuffle, start, end, relation.route)
     moved_route_has_same_measure(a, b, shuffle, relation.route)
     moved_route_follows_same_outlines(a, b, shuffle, ties.1, relation.route)
-    if ties.1.is_spare(a.clan, relation.route) {
-      spare_route_fits_no_row(ties.1, terms, a.clan, relation.route, relation.steps)
+    if ties.1.is_spare(a, relation.route) {
+      spare_route_fits_no_row(ties.1, terms, a, relation.route, relation.steps)
     }
 
     prove every other in after {
@@ -186,9 +186,9 @@ proof fn same_tree_has_same_terms(
     }
 
     prove every other in after {
-      if ties.1.is_spare(b.clan, other.route) { other.term is none }
+      if ties.1.is_spare(b, other.route) { other.term is none }
     } by {
-      spare_route_fits_no_row(ties.1, terms, b.clan, other.route, other.steps)
+      spare_route_fits_no_row(ties.1, terms, b, other.route, other.steps)
     }
   }
 }

@@ -14,7 +14,7 @@ spec fn is_measured(tree: Tree, ties: Ties, start: Id, trail: Trail) -> Bool {
     and trail.hop_count == trail.route.size
     and trail.mother_count == mothers(tree, trail.route)
     and trail.generations == height(trail.route)
-    and ties.are_stems_of(tree.clan, trail.route, trail.stems)
+    and ties.are_stems_of(tree, trail.route, trail.stems)
 }
 
 // Whether a search that has `kept` has no need of `route`, if the two end at the same person.
@@ -22,7 +22,7 @@ spec fn stands_in(tree: Tree, ties: Ties, kept: [Hop], route: [Hop]) -> Bool {
   if phase_of(route) is :by_marriage and kept.size < route.size { return true }
   phase_of(kept) == phase_of(route)
     and (is_closer(tree, kept, route)
-      or (mothers(tree, kept) == mothers(tree, route) and represents(tree.clan, ties, kept, route)))
+      or (mothers(tree, kept) == mothers(tree, route) and represents(tree, ties, kept, route)))
 }
 
 spec fn covers(tree: Tree, ties: Ties, trails: [Trail], end: Id, route: [Hop]) -> Bool {
@@ -124,7 +124,7 @@ proof fn closest_is_answered(search: Search, end: Id, route: List<Hop>) {
   require search.is_finished() and is_closest(search.tree, search.start, end, route)
   claim any at in 0..search.trails.size {
     search.is_answer(end, at)
-      and represents(search.tree.clan, search.ties, search.trails[at].route, route)
+      and represents(search.tree, search.ties, search.trails[at].route, route)
   }
 
   covers_every_route(search, end, route)
@@ -133,6 +133,6 @@ proof fn closest_is_answered(search: Search, end: Id, route: List<Hop>) {
     if trail.end == end { not gives_way(search.tree, route, trail.route) }
   }
 
-  prove represents(search.tree.clan, search.ties, search.trails[at].route, route)
+  prove represents(search.tree, search.ties, search.trails[at].route, route)
   prove search.is_answer(end, at)
 }
