@@ -318,10 +318,19 @@ fn traced(relation: Relation) -> Traced {
   }
 }
 
-// Such as "father son wife ", for `elder brother > wife`.
-fn hop_words(steps: Str) -> Text {
-  words = steps.split('>').map(step => "{step.words().list().last() else ""} ").join("")
-  words.replace("brother", "father son").replace("sister", "father daughter")
+// Such as "brother wife ", for `elder brother > wife`.
+fn outline(steps: Str) -> Text {
+  steps.split('>').map(step => "{step.words().list().last() else ""} ").join("")
+}
+
+// The ways that a row could begin with the path. One that ends at a parent may be halfway through a
+// step to a brother or a sister.
+fn beginnings(people: [Invented], line: Line, speaker: Int, path: Traced) -> List<Text> {
+  whole = outline(kin_words(path))
+  child = people[path.people.get(path.people.size - 2) else speaker]
+  parent = if model.is_fatherless(child, line) { "mother " } else { "father " }
+  before = whole.strip_suffix(parent) else return [whole]
+  [whole, "{before}brother ", "{before}sister "]
 }
 
 fn kin_words(path: Traced) -> Text { path.steps.map(step => step.kin[..]).join(" > ") }
@@ -340,7 +349,7 @@ fn model_term(rows: [PlainRow], path: Traced) -> Term? {
 // and distance.
 fn expect_paths_of_model(people: [Invented], line: Line, tie_limit: Size, rows: [PlainRow] = []) {
   answers = all_answers(people, in_order(people), table_of(rows), tie_limit)
-  outlines = rows.flat_map(row => row.spellings(people.size)).map(exact => hop_words(exact))
+  outlines = rows.flat_map(row => row.spellings(people.size)).map(exact => outline(exact))
   for from in 0..people.size {
     for to, expected in model.paths_from(people, line, from) {
       if from == to { continue }
@@ -350,8 +359,9 @@ fn expect_paths_of_model(people: [Invented], line: Line, tie_limit: Size, rows: 
       expect found.all(path => expected.has(path))
       expect terms_of(relations) == found.map(path => model_term(rows, path))
       spare = expected.filter(path => {
-        hops = hop_words(kin_words(path))
-        path.people.size > tie_limit and not outlines.any(outline => outline.starts_with(hops))
+        starts = beginnings(people, line, from, path)
+        path.people.size > tie_limit
+          and not outlines.any(row => starts.any(start => row.starts_with(start)))
       })
 
       for path in expected {

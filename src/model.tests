@@ -86,18 +86,24 @@ fn order_word(person: Invented, peer: Invented) -> Text? {
   if is_known_older(peer, person) { "younger" } else { none }
 }
 
-fn is_shared_father(clan: [Invented], walk: Walk, at: Int) -> Bool {
-  at > 0 and walk.moves[at - 1..].starts_with("ud") and clan[walk.people[at]].is_male
+pub fn is_fatherless(person: Invented, line: Line) -> Bool { parents(person, line)[0] is none }
+
+// Whether the walk passes through this parent from one brother or sister to another.
+fn joins_siblings(clan: [Invented], line: Line, walk: Walk, at: Int) -> Bool {
+  at > 0
+    and walk.moves[at - 1..].starts_with("ud")
+    and (clan[walk.people[at]].is_male
+      or [at - 1, at + 1].all(child => is_fatherless(clan[walk.people[child]], line)))
 }
 
 pub data PlainStep { kin: Text, is_adoptive: Bool, person: Int, peer: Int?, order: Text? }
 
-fn describe(clan: [Invented], walk: Walk) -> List<PlainStep> {
+fn describe(clan: [Invented], line: Line, walk: Walk) -> List<PlainStep> {
   var steps = List<PlainStep>()
   for at in 1..walk.people.size {
-    if is_shared_father(clan, walk, at) { continue }
+    if joins_siblings(clan, line, walk, at) { continue }
     move = walk.moves[at - 1]
-    is_sibling = is_shared_father(clan, walk, at - 1)
+    is_sibling = joins_siblings(clan, line, walk, at - 1)
     (man, woman) = match move {
       'u' => ("father", "mother")
       'd' if is_sibling => ("brother", "sister")
@@ -134,7 +140,7 @@ pub fn paths_from(clan: [Invented], line: Line, speaker: Int) -> List<List<Trace
       .filter(walk => descent.all(other => walk.moves.size <= other.moves.size))
     (descent + marriage).map(walk => Traced {
       people: copy walk.people[1..],
-      steps: describe(clan, walk),
+      steps: describe(clan, line, walk),
       generations: level(walk, walk.moves.size),
       is_descent: is_descent(walk),
     })

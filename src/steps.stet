@@ -79,12 +79,18 @@ pub spec fn is_male(clan: Clan, id: Id) -> Bool {
   clan.people.get(id) is some(person) and person.birth.sex is :male
 }
 
-// Whether the route ends by going up to a father, and down to a child of his.
-spec fn ends_at_sibling(tree: Tree, route: [Hop]) -> Bool {
-  route.size >= 2
-    and route[route.size - 2].link is :parent
-    and is_male(tree.clan, route[route.size - 2].to)
-    and route[route.size - 1].link is :child
+pub spec fn has_father(tree: Tree, id: Id) -> Bool {
+  tree.clan.people.get(id) is some(person) and person.parents(tree.line).father is not none
+}
+
+// Whether the route ends by going up to a father and down to a child of his, or else through a
+// mother, between two children who have no father in this line.
+pub spec fn ends_at_sibling(tree: Tree, route: [Hop]) -> Bool {
+  if route.size < 2 { return false }
+  (up, down) = (route[route.size - 2], route[route.size - 1])
+  up.link is :parent
+    and down.link is :child
+    and (is_male(tree.clan, up.to) or not (has_father(tree, up.from) or has_father(tree, down.to)))
 }
 
 // Whether the hop joins a child to a parent that the child wasn't born to.
