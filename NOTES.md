@@ -20,8 +20,8 @@ None.
    - a marriage between a person and their birth father or birth mother
 9. A general row gives its term only to a path that has its steps and is at its distance.
 10. Adding general rows, anywhere in a table, never changes or removes a term that an exact row gave.
-11. A table with no `+` and no `distance` column gives the answers that it gave before there were
-    general rows.
+11. A table with no `+` and no `distance` column is still read, and names paths by its exact rows as
+    it did before there were general rows. The rules for ranks and for siblings apply with any table.
 12. In `children`, each line lists every child that the person has in it, once, and nobody else.
 13. A clan is refused for its ranks just if they can't be true: a birth father's sons, or his
     daughters, can't all be given ranks, keeping those that they have, without repeating one or
@@ -34,12 +34,15 @@ None.
 - Sons and daughters are ranked apart, so only dates order a sister and a brother.
 - A record has room for one adoption, so an heir adopted twice shows only one.
 - A rank stays with the birth father, so only dates order an adopted child among the new siblings.
+- A child who was adopted by a woman alone has no father in the adoptive line, and so is a brother or
+  a sister there to her other children who have none.
 - Two parents count as married only if `spouses` says so. Otherwise they're related through their
   child, as in `son > mother`.
 - Of the tied paths that have more than six links and start no row of the table, one by descent and
   one by marriage is shown for each generation distance. Which one may depend on the order of the
   clan's rows, but none has a term. A path starts a general row if it starts any spelling of it,
-  whatever the row's distance.
+  whatever the row's distance. A step to a father, or to the mother of a child who has no father,
+  counts as the start of `brother` or `sister`.
 - Within a line, paths with terms come first, and then the shortest. `compare` follows the order
   of the clan's rows. If both lines have the same paths, they're printed once, as "both lines".
 - A path with no term is shown with the words of the row that would name it.

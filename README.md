@@ -106,7 +106,11 @@ The table has the columns `path` and `term`, and the first exact row that fits i
     father > brother,伯叔父
 
 - A step is father, mother, son, daughter, brother, sister, husband or wife. A brother or a sister
-  has the same father. A child of the same mother alone is `mother > son` or `mother > daughter`.
+  has the same father in that line, or the same mother if neither has a father in it. If either has
+  one, a child of the same mother alone is `mother > son` or `mother > daughter`.
+- **So a mother's children by two men are called 兄 and so on if neither man is in the clan,** and
+  full siblings are called 同母兄 if only one's record gives their father. The records can't settle
+  this. Ranks count only under a recorded birth father, so only dates order children who have none.
 - `elder` or `younger` compares a person with the latest one of that generation earlier on the
   path. So `father > brother > elder son` is a cousin who is older than the speaker. A row with
   neither word also fits when the order is unknown.
@@ -173,8 +177,9 @@ Proved:
 - **No closest path is missed,** unless it has more than six links and no term. Then another like
   it is given, of the same length and generation. Two people who are linked in a line always get a
   path in it.
-- **The steps describe the path.** Each names the right kin and person, and says adoptive just if it
-  crosses an adoption. Elder and younger refer to the latest person of that generation on the path.
+- **The steps describe the path.** Each names the right kin and person, with brothers and sisters as
+  "The files" has them, and says adoptive just if it crosses an adoption. Elder and younger refer to
+  the latest person of that generation on the path.
 - **Birth order isn't guessed.** A step says elder or younger only if that's known. A row of the table
   that says elder or younger is used only if the step says the same.
 - **A term is that of the first exact row that fits the steps, or else of the first general row,**

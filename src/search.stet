@@ -11,8 +11,8 @@ import ./routes {
   are_closest_routes, represents, gives_way, height, is_closer, is_closest, is_descent, is_route,
   is_through_mother, mothers,
 }
-import ./steps { kin_by }
-import ./ties { Ties }
+import ./steps { kin_after, leads_to_siblings }
+import ./ties { Arrival, Ties, spare_route_stays_spare }
 import ./tree { Hop, Link, Tree, is_recorded }
 
 table Phase {
@@ -40,6 +40,8 @@ data Trail {
   stems: List<Size>,
   route: ProofOnly<List<Hop>>,
 }
+
+fn Trail.last_hop(self) -> Hop? { @last.map(((_, hop)) => hop) }
 
 fn Trail.cost(self) -> (Int, Int) { (@hop_count, @mother_count) }
 
@@ -162,7 +164,10 @@ fn extended(tree: Tree, ties: Ties, trail: Trail, position: Size, hop: Hop) -> T
     hop_count: trail.hop_count + 1,
     mother_count: trail.mother_count + if joins_mother_and_child(tree, hop) { 1 } else { 0 },
     generations: trail.generations + hop.link.rise,
-    stems: ties.continuing(trail.stems, kin_by(hop.link, tree.clan.people[hop.to].birth.sex)),
+    stems: ties.continuing(trail.stems, Arrival {
+      kin: kin_after(tree, trail.last_hop(), hop),
+      leads_to_siblings: leads_to_siblings(tree, hop),
+    }),
     route: proof_only(trail.route + [hop]),
   }
 }

@@ -82,6 +82,25 @@ test "a longer tie is kept if it could have a term, and so is one that couldn't"
   expect routes(exchange, "X", "Y", limit: 0, row: "mother > brother > daughter").size == 1
 }
 
+// The same, but each brother and sister have a mother and no father.
+const fatherless_exchange: List<Str> = [
+  "1,A,F,1,,,,,,,",
+  "2,B,F,1,,,,,,,",
+  "3,Ason,M,2,,,,1,,,",
+  "4,Adaughter,F,2,,,,1,,,",
+  "5,Bson,M,2,,,,2,,,",
+  "6,Bdaughter,F,2,,,,2,,,",
+  "7,X,M,3,,,3,6,,,",
+  "8,Y,M,3,,,5,4,,,",
+]
+
+test "a longer tie through a mother is kept by a row for a sibling, and not by one for her son" {
+  row = each("father > sister > son", "mother > brother > son")
+  expect routes(fatherless_exchange, "X", "Y", limit: 0, row: row).size == 2
+  expect routes(fatherless_exchange, "X", "Y", limit: 0, row: "mother > mother > son > son").size
+    == 1
+}
+
 test "a tie between two generations is kept however long it is" {
   each_weds_the_others_daughter: List<Str> = [
     "1,A,M,1,,,,,,,4",

@@ -3,7 +3,8 @@ import ./birth { Seniority, Sex, seniority }
 import ./clan { Clan, Id }
 import ./tree { Hop, Link, Tree, is_recorded }
 
-// A brother or a sister is another child of the same father, and so is two hops away.
+// A brother or a sister is another child of the same father, or of the same mother if neither has a
+// father in the line, and so is two hops away.
 pub table Kin | rise: Int | hop_count: Size {
   father      | 1         | 1
   mother      | 1         | 1
@@ -20,13 +21,36 @@ pub table Kin | rise: Int | hop_count: Size {
 // to a child or a sibling has a peer.
 pub data Step { kin: Kin, is_adoptive: Bool, person: Id, peer: Id?, seniority: Seniority? }
 
-pub table kin_by(link: Link, sex: Sex) -> Kin {
+table kin_by(link: Link, sex: Sex) -> Kin {
   :parent | :male   => :father
   :parent | :female => :mother
   :child  | :male   => :son
   :child  | :female => :daughter
   :spouse | :male   => :husband
   :spouse | :female => :wife
+}
+
+fn is_fatherless(tree: Tree, id: Id) -> Bool {
+  tree.clan.people[id].parents(tree.line).father is none
+}
+
+// Whether the hop could be the first half of a step to a brother or a sister.
+pub fn leads_to_siblings(tree: Tree, hop: Hop) -> Bool {
+  hop.link is :parent
+    and (tree.clan.people[hop.to].birth.sex is :male or is_fatherless(tree, hop.from))
+}
+
+// The kin of the step that ends with `hop`.
+pub fn kin_after(tree: Tree, previous: Hop?, hop: Hop) -> Kin {
+  sex = tree.clan.people[hop.to].birth.sex
+  if hop.link is :child
+      and previous is some(up)
+      and leads_to_siblings(tree, up)
+      and (tree.clan.people[up.to].birth.sex is :male or is_fatherless(tree, hop.to)) {
+    return if sex is :male { :brother } else { :sister }
+  }
+
+  kin_by(hop.link, sex)
 }
 
 fn is_adoptive(clan: Clan, hop: Hop) -> Bool {
@@ -131,7 +155,7 @@ pub fn along(tree: Tree, route: [Hop]) -> List<Step> {
     peer = if hop.link is :child { left_below.pop() } else { none }
     birth = tree.clan.people[hop.to].birth
     var step = Step {
-      kin: kin_by(hop.link, birth.sex),
+      kin: kin_after(tree, route[..at].last(), hop),
       is_adoptive: is_adoptive(tree.clan, hop),
       person: hop.to,
       peer,
@@ -142,10 +166,8 @@ pub fn along(tree: Tree, route: [Hop]) -> List<Step> {
       },
     }
 
-    if hop.link is :child and steps.last() is some(previous) and previous.kin is :father {
-      step.kin = if birth.sex is :male { :brother } else { :sister }
-      step.is_adoptive = step.is_adoptive or previous.is_adoptive
-      steps.truncate(steps.size - 1)
+    if step.kin is :brother | :sister and steps.pop() is some(to_parent) {
+      step.is_adoptive = step.is_adoptive or to_parent.is_adoptive
     }
 
     steps.push(step)

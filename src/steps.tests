@@ -41,8 +41,8 @@ test "a cousin's order is his own, and not his father's or his wife's" {
 
 test "an unknown order is left out" { expect path(4, 6) == "sister" }
 
-test "a child of the same mother alone isn't a brother" {
-  expect path(4, 7) == "mother > elder son"
+test "a child of the same mother isn't a brother if either has a father" {
+  expect path(4, 7) == "mother > elder son" and path(7, 4) == "mother > younger son"
 }
 
 test "a step is adoptive if either of its links is" {

@@ -1,15 +1,16 @@
 // Says which of the routes that tie have to be given. Intermarriage, or a couple who are linked
 // only through their children, can multiply them at each generation, so not all can be.
-import ./steps { Kin, Step, describes, is_male, names_kin }
+import ./steps { Kin, Step, describes, ends_at_sibling, has_father, is_male, names_kin }
 import ./terms { Entry, Pattern, Terms, fits, has_steps }
 import ./tree { Hop, Tree }
 
 // Ties are all given up to this many hops, which reaches a second cousin.
 pub const usual_limit = 6
 
-// An outline is a row of the table with one leg for each hop, so `brother` is `father > son`.
+// An outline is a row of the table with one leg for each hop. So a brother or a sister comes after
+// a leg to the parent whom they share, which has no kin, since that may be a father or a mother.
 // A leg that repeats stands for one hop or more.
-data Leg { kin: Kin, repeats: Bool = false }
+data Leg { kin: Kin?, repeats: Bool = false }
 
 // The first legs of one or more outlines. `last` has the position of the stem that it extends, and
 // its last leg. `next` has the positions of the stems that extend it.
@@ -36,8 +37,7 @@ spec fn is_trie(stems: [Stem]) -> Bool {
 spec fn outline_of(path: [Pattern]) -> [Leg] {
   last = path.last() else return []
   outline_of(path[..path.size - 1]) + match last.kin {
-    :brother => [Leg { kin: :father }, Leg { kin: :son }]
-    :sister => [Leg { kin: :father }, Leg { kin: :daughter }]
+    :brother | :sister => [Leg { kin: none }, Leg { kin: last.kin }]
     else => [Leg { kin: last.kin, repeats: last.repeats }]
   }
 }
@@ -69,8 +69,7 @@ fn outline(path: [Pattern]) -> List<Leg> {
   var legs = List<Leg>()
   for pattern in path {
     match pattern.kin {
-      :brother => legs.extend([Leg { kin: :father }, Leg { kin: :son }])
-      :sister => legs.extend([Leg { kin: :father }, Leg { kin: :daughter }])
+      :brother | :sister => legs.extend([Leg { kin: none }, Leg { kin: pattern.kin }])
       else => legs.push(Leg { kin: pattern.kin, repeats: pattern.repeats })
     }
   }
@@ -103,12 +102,19 @@ fn add_outline(edit stems: List<Stem>, legs: [Leg]) {
   }
 }
 
+spec fn ends_with(tree: Tree, route: [Hop], leg: Leg) -> Bool {
+  hop = route.last() else return false
+  is_man = is_male(tree.clan, hop.to)
+  kin = leg.kin else return hop.link is :parent and (is_man or not has_father(tree, hop.from))
+  names_kin(kin, hop.link, is_man, ends_at_sibling(tree, route))
+}
+
 // Whether the route takes each of the legs in turn, and goes no further.
 spec fn takes(tree: Tree, route: [Hop], legs: [Leg]) -> Bool {
-  hop = route.last() else return legs.size == 0
+  if route.size == 0 { return legs.size == 0 }
   leg = legs.last() else return false
   before = route[..route.size - 1]
-  names_kin(leg.kin, hop.link, is_male(tree.clan, hop.to), false)
+  ends_with(tree, route, leg)
     and (takes(tree, before, legs[..legs.size - 1]) or (leg.repeats and takes(tree, before, legs)))
 }
 
@@ -127,35 +133,47 @@ pub spec fn Ties.are_stems_of(self, tree: Tree, route: [Hop], positions: [Size])
 // The stems that a route with no hops takes.
 pub fn Ties.first_stems(self) -> List<Size> { [0] }
 
-spec fn is_reached(positions: [Size], kin: Kin, at: Int, stem: Stem) -> Bool {
+// All that a leg can ask about a hop.
+pub data Arrival { kin: Kin, leads_to_siblings: Bool }
+
+fn Leg.accepts(self, arrival: Arrival) -> Bool {
+  if @kin is some(kin) { kin == arrival.kin } else { arrival.leads_to_siblings }
+}
+
+spec fn is_reached(positions: [Size], arrival: Arrival, at: Int, stem: Stem) -> Bool {
   stem.last is some((earlier, leg))
-    and leg.kin == kin
+    and leg.accepts(arrival)
     and (positions.has(earlier) or (leg.repeats and any each in positions { each == at }))
 }
 
-// Given the stems that a route takes, returns those that it takes with one more hop, to this kin.
-pub fn Ties.continuing(self, positions: [Size], kin: Kin) -> List<Size> {
+// Given the stems that a route takes, returns those that it takes with one more hop.
+pub fn Ties.continuing(self, positions: [Size], arrival: Arrival) -> List<Size> {
   claim every at in result { at < @stems.size }
-  claim every at, stem in @stems { result.has(at) == is_reached(positions, kin, at, stem) }
+  claim every at, stem in @stems { result.has(at) == is_reached(positions, arrival, at, stem) }
 
   var found = List<Size>()
   for done, at in positions {
     for tried, later in @stems[at].next {
       invariant every position, stem in @stems {
         found.has(position)
-          == (is_reached(positions[..done], kin, position, stem)
-            or (@stems[at].next[..tried].has(position) and is_reached([at], kin, position, stem)))
+          == (is_reached(positions[..done], arrival, position, stem)
+            or (@stems[at].next[..tried].has(position)
+              and is_reached([at], arrival, position, stem)))
       }
 
-      if @stems[later].last is some((_, leg)) and leg.kin == kin { found.push_unique(later) }
+      if @stems[later].last is some((_, leg)) and leg.accepts(arrival) { found.push_unique(later) }
     }
 
-    if @stems[at].last is some((_, leg)) and leg.kin == kin and leg.repeats {
+    if @stems[at].last is some((_, leg)) and leg.accepts(arrival) and leg.repeats {
       found.push_unique(at)
     }
   }
 
   found
+}
+
+pub proof fn spare_route_stays_spare(ties: Ties, tree: Tree, route: [Hop], hop: Hop) {
+  claim if ties.is_spare(tree, route) { ties.is_spare(tree, route + [hop]) }
 }
 
 pub proof fn spare_route_fits_no_row(
@@ -187,10 +205,14 @@ proof fn route_follows_its_row(tree: Tree, route: [Hop], path: [Step], row: [Pat
   }
 }
 
-// Whether the two routes have the same links, to people of the same sex.
+// Whether the two routes have the same links, between people who agree in their sex and in having a
+// father.
 pub spec fn look_alike(a: Tree, route: [Hop], b: Tree, other: [Hop]) -> Bool {
   other.size == route.size and every at, hop in route {
-    other[at].link == hop.link and is_male(b.clan, other[at].to) == is_male(a.clan, hop.to)
+    other[at].link == hop.link
+      and is_male(b.clan, other[at].to) == is_male(a.clan, hop.to)
+      and has_father(b, other[at].from) == has_father(a, hop.from)
+      and has_father(b, other[at].to) == has_father(a, hop.to)
   }
 }
 

@@ -31,6 +31,9 @@ timeout 20 "$PROGRAM" term clan.csv "$terms" 100000 0 > out
 grep -q 'both lines: 远祖, 100,000 generations above (general row, line [0-9]*)$' out
 timeout 20 "$PROGRAM" term clan.csv "$terms" 0 100000 > out
 grep -q 'both lines: 远孙, 100,000 generations below (general row, line [0-9]*)$' out
+echo 100001,p,F,1,,,,,,,0 >> clan.csv
+timeout 20 "$PROGRAM" term clan.csv "$terms" 100001 100000 > out
+grep -q 'both lines: 远孙, 100,000 generations below (general row, line [0-9]*)$' out
 
 echo "two branches of 100,000 generations each"
 make_clan 'person(0, "M"); for (n = 1; n <= 200000; n++) person(n, "M", "", n > 2 ? n - 2 : 0)'
@@ -76,6 +79,11 @@ make_clan 'person(0, "F")
   for (n = 1; n < 200000; n += 2) { person(n, "M"); person(n + 1, "M", 1, n, 0) }'
 timeout 20 "$PROGRAM" children clan.csv 0 > out
 test "$(grep '^    sons, order unknown: ' out | tr ',' '\n' | grep -c '#')" = 100000
+
+echo "a mother of 100,000 sons who have no father"
+make_clan 'person(0, "F"); for (n = 1; n <= 100000; n++) person(n, "M", n, "", 0)'
+timeout 20 "$PROGRAM" term clan.csv "$terms" 2 1 > out
+grep -q 'both lines: 兄弟,' out
 
 # Each man's father's mother is a sister of his mother's father, which doubles the closest routes.
 echo "2^60 routes that tie"

@@ -7,9 +7,10 @@ spec fn phase_of(route: [Hop]) -> Phase {
   if route.last() is some(hop) and hop.link is :child { :falling } else { :rising }
 }
 
-// Whether the trail's phase, counts and stems are those of its route.
+// Whether the trail's last hop, phase, counts and stems are those of its route.
 spec fn is_measured(tree: Tree, ties: Ties, start: Id, trail: Trail) -> Bool {
   is_route(tree, start, trail.end, trail.route)
+    and trail.last_hop() == trail.route.last()
     and trail.phase == phase_of(trail.route)
     and trail.hop_count == trail.route.size
     and trail.mother_count == mothers(tree, trail.route)
@@ -82,6 +83,10 @@ proof fn covers_every_route(search: Search, end: Id, route: [Hop]) {
     prove search.tree.hops[hop.from].has(hop)
     one_more_hop(search.tree, before, hop)
     one_more_hop(search.tree, kept, hop)
+
+    // If one spare route stood in for another, it still does.
+    spare_route_stays_spare(search.ties, search.tree, before, hop)
+    spare_route_stays_spare(search.ties, search.tree, kept, hop)
     prove stands_in(search.tree, search.ties, kept + [hop], route)
   }
 }
