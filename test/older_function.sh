@@ -38,3 +38,12 @@ grep -q 'old label: 甲 (corrected)' out
 
 expect_failure 'raise KeyError(17)'
 expect_failure 'return None'
+
+# Whatever else isn't text fails too, even if it could be turned into text.
+for result in 0 False 1.5 'b"uncle"' '["甲"]' '("甲", "乙")' '{}' 'object()' 'kinship_term' '"\ud800"'; do
+  expect_failure "return $result"
+done
+
+# So does every other way to end without a result.
+expect_failure 'raise ValueError("two\nlines")'
+expect_failure 'raise SystemExit(0)'
