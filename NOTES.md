@@ -62,6 +62,8 @@ None.
   isn't recorded as the speaker's mother. An earlier ancestor's wife is called as his son's mother
   is, such as 祖母.
 - legacy/kinship.py, book/terms.csv and book/clan.csv are invented, and stand for the editors' own.
+- `compare` also asks the older function what each speaker calls themselves. That label isn't used,
+  but an error or a result that isn't text there stops it too.
 - Any month may have days 1 to 31, so that lunar dates can be written. There's no leap month, so
   give just the year for a birth in one.
 - A name that several people share has to be given as a number, and a person can't be looked up

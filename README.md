@@ -60,7 +60,8 @@ it gives no term at all. So a label that's right in one line is *confirmed* if t
 term. Every pair of 1,000 people takes about 4 seconds, and can print 500 MB of corrections.
 
 The exit code is 0 even if there are corrections. It's 2 for a mistake in a file or an argument,
-and 1 if the older function fails or the output can't be written.
+and 1 if the older function raises an error or returns anything but text, or the output can't be
+written.
 
 ## The files
 Both are CSV in UTF-8. All of the columns below have to be there except `distance`, and any others are
@@ -220,7 +221,7 @@ Only tested, on generated clans:
 
 Tested by example: reading the cells, keeping the table's rows in order, the other refusals, finding
 the people that the command line names, the order of the paths, the Python function and what it's
-told of each record, and time on large clans. That Python returned a label for each person is
+told of each record, and time on large clans. That Python returned text for each person is
 checked at run time. Tests check that the terms in book/terms.csv imply an order just where their
 rows ask for it, and that they cover the male line at up to 12 steps up and down, and at 1,200. But
 nothing checks that they're good Chinese usage.

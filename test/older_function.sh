@@ -38,6 +38,7 @@ grep -q 'old label: 甲 (corrected)' out
 
 expect_failure 'raise KeyError(17)'
 expect_failure 'return None'
+grep -q 'it returned NoneType, not text, for what #3 calls #17' error
 
 # Whatever else isn't text fails too, even if it could be turned into text.
 for result in 0 False 1.5 'b"uncle"' '["甲"]' '("甲", "乙")' '{}' 'object()' 'kinship_term' '"\ud800"'; do
