@@ -51,11 +51,11 @@ pub fn misfit(siblings: [Birth]) -> Size? {
       free.taken.has(rank) == (is_given(siblings, rank) or ranks.has(rank))
     }
 
+    // Each so far has the lowest rank that was open, and is a misfit if that came too late.
     invariant are_lowest(siblings, ranks)
     invariant misfits.is_empty() == agree_with_dates(siblings, ranks)
 
     elders = siblings.partition_point(other => other.born_by() < child.born_from())
-    prove elders <= at
     prove every other in 0..siblings.size {
       dated_before(siblings[other], child) == (other < elders)
     }

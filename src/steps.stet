@@ -146,7 +146,7 @@ pub fn along(tree: Tree, route: [Hop]) -> List<Step> {
   var left_below = List<Id>()
   var steps = List<Step>()
   for at, hop in route {
-    invariant describes(tree, route[..at], steps)
+    invariant describes(tree, route[..at], steps)  // The steps so far cover the hops so far.
     invariant every depth in 1..route.size + 2 {
       latest_below(route[..at], depth) == left_below.get(left_below.size - depth)
     }

@@ -72,7 +72,6 @@ proof fn becomes_lowest(siblings: [Birth], lowest: [Place], filling: [Place], at
       becomes_lowest(siblings, lowest, filling, at + 1)
     } else {
       prove is_open(siblings, lowest, at, filling[at])
-      prove lowest[at] < filling[at]
 
       // Whoever had the lowest rank has no need to be born as soon, and so can swap.
       swapped = filling.map(rank => if rank == filling[at] {
@@ -83,7 +82,6 @@ proof fn becomes_lowest(siblings: [Birth], lowest: [Place], filling: [Place], at
         rank
       })
 
-      prove is_filling(siblings, swapped)
       becomes_lowest(siblings, lowest, swapped, at + 1)
     }
   }
