@@ -1,7 +1,9 @@
 # Notes
 
 ## Open questions
-None.
+- **May the older function return nothing for a person paired with themselves?** `compare` asks it
+  about that pair too, and doesn't use the label. The ticket says that any result that isn't text is
+  a failure, so for now that stops `compare` with exit code 1, as an error for that pair does.
 
 ## Rules that must always hold
 1. Renumbering the records never changes a term.
@@ -62,8 +64,6 @@ None.
   isn't recorded as the speaker's mother. An earlier ancestor's wife is called as his son's mother
   is, such as 祖母.
 - legacy/kinship.py, book/terms.csv and book/clan.csv are invented, and stand for the editors' own.
-- `compare` also asks the older function what each speaker calls themselves. That label isn't used,
-  but an error or a result that isn't text there stops it too.
 - Any month may have days 1 to 31, so that lunar dates can be written. There's no leap month, so
   give just the year for a birth in one.
 - A name that several people share has to be given as a number, and a person can't be looked up
