@@ -1,10 +1,5 @@
 # Notes
 
-## Open questions
-- **May the older function return nothing for a person paired with themselves?** `compare` asks it
-  about that pair too, and doesn't use the label. The ticket says that any result that isn't text is
-  a failure, so for now that stops `compare` with exit code 1, as an error for that pair does.
-
 ## Rules that must always hold
 1. Renumbering the records never changes a term.
 2. When birth order is unknown, elder or younger is never guessed.
@@ -12,45 +7,38 @@
    exactly two below. The same goes for any other distance.
 4. Birth and adoptive lines are never mixed: an adoption changes nothing in the birth line, and in the
    adoptive line an adopted child's only parents are the adoptive ones.
-5. Every term is one from the editors' table, for a path that's really in the records.
-6. The comparison misses no label that the table contradicts, and shows the path behind each one.
+5. Every term comes from a row of the editors' table, for a path that's really in the records, has
+   that row's steps and is at its distance.
+6. Adding general rows, anywhere in a table, never changes or removes a term that an exact row gave.
 7. Two people who are linked in a line get a path in it, and no closest path that has a term is
    missed.
-8. No term is ever given from a clan that has any of these:
-   - a year that isn't written with three or four digits, or isn't from 1 to 9998
-   - a child whose year isn't 10 to 100 years after that of a birth father or birth mother
-   - a marriage between a person and their birth father or birth mother
-9. A general row gives its term only to a path that has its steps and is at its distance.
-10. Adding general rows, anywhere in a table, never changes or removes a term that an exact row gave.
-11. A table with no `+` and no `distance` column is still read, and names paths by its exact rows as
-    it did before there were general rows. The rules for ranks and for siblings apply with any table.
-12. In `children`, each line lists every child that the person has in it, once, and nobody else.
-13. A clan is refused for its ranks just if they can't be true: a birth father's sons, or his
-    daughters, can't all be given ranks, keeping those that they have, without repeating one or
-    contradicting their dates.
+8. The comparison misses no label that the table contradicts, and shows the path behind each one.
+9. In `children`, each line lists every child that the person has in it, once, and nobody else.
+10. Every command refuses a clan that has any of these, whoever is being looked up, and reports one
+    mistake:
+    - a repeated or missing record number, or a parent of the wrong sex
+    - someone who is their own spouse or ancestor
+    - a year that isn't written with three or four digits, or isn't from 1 to 9998
+    - a child whose year isn't 10 to 100 years after that of a birth father or birth mother
+    - a marriage between a person and their birth father or birth mother
+    - ranks that can't be true: a birth father's sons, or his daughters, can't all be given ranks,
+      keeping those that they have, without repeating one or contradicting their dates. Ranks that
+      can be true are never refused.
 
 ## Other rules
-- Birth order comes from the two people's own records. It isn't inferred through a third person,
-  or from their fathers' order. A row of children is `eldest first` just if each one's record and the
-  next one's show which is elder, so the first and the last needn't be comparable themselves.
-- Sons and daughters are ranked apart, so only dates order a sister and a brother.
+- Birth order isn't inferred through a third person, or from two people's fathers. So in a row of
+  children that's `eldest first`, the first and the last needn't be comparable themselves.
 - A record has room for one adoption, so an heir adopted twice shows only one.
-- A rank stays with the birth father, so only dates order an adopted child among the new siblings.
-- A child who was adopted by a woman alone has no father in the adoptive line, and so is a brother or
-  a sister there to her other children who have none.
 - Two parents count as married only if `spouses` says so. Otherwise they're related through their
   child, as in `son > mother`.
 - Of the tied paths that have more than six links and start no row of the table, one by descent and
   one by marriage is shown for each generation distance. Which one may depend on the order of the
-  clan's rows, but none has a term. A path starts a general row if it starts any spelling of it,
-  whatever the row's distance. A step to a father, or to the mother of a child who has no father,
-  counts as the start of `brother` or `sister`.
+  clan's rows. A path starts a general row if it starts any spelling of it, whatever the row's
+  distance. A step to a father, or to the mother of a child who has no father, counts as the start
+  of `brother` or `sister`.
 - Within a line, paths with terms come first, and then the shortest. `compare` follows the order
   of the clan's rows. If both lines have the same paths, they're printed once, as "both lines".
 - A path with no term is shown with the words of the row that would name it.
-- A clan is also refused for a repeated or missing record number, a parent of the wrong sex, or
-  someone who is their own spouse or ancestor. Only one mistake is reported, whoever is being looked
-  up.
 - If several unranked children compete for too few ranks, the earliest born get them, and the message
   names the first who is left over. The wrong record may be any of theirs, or a ranked sibling's.
 - A table is refused for an exact row that an earlier exact row hides, an order or an adoption on a

@@ -61,7 +61,8 @@ term. Every pair of 1,000 people takes about 4 seconds, and can print 500 MB of 
 
 The exit code is 0 even if there are corrections. It's 2 for a mistake in a file or an argument,
 and 1 if the older function raises an error or returns anything but text, or the output can't be
-written.
+written. `compare` also asks the older function about each speaker paired with themselves. It doesn't
+use that label, but it still fails if the result isn't text.
 
 ## The files
 Both are CSV in UTF-8. All of the columns below have to be there except `distance`, and any others are
@@ -83,7 +84,8 @@ his daughters, can't be filled in without repeating a rank or contradicting thei
 with no rank can't be dated before rank 1, or between ranks 1 and 2. The message names one such child.
 
 Rank 1 is elder than each other child of that sex and birth father, ranked or not. No other rank says
-anything against a blank one.
+anything against a blank one. Only dates order a sister and a brother, or an adopted child among the
+new siblings.
 
 An adoption by one parent replaces both. So when a son is adopted by his father's other wife, give
 the birth father as `adoptive_father` too, or he'll have no father in the adoptive line.
@@ -107,8 +109,9 @@ The table has the columns `path` and `term`, and the first exact row that fits i
     father > brother,伯叔父
 
 - A step is father, mother, son, daughter, brother, sister, husband or wife. A brother or a sister
-  has the same father in that line, or the same mother if neither has a father in it. If either has
-  one, a child of the same mother alone is `mother > son` or `mother > daughter`.
+  has the same father in that line, or the same mother if neither has a father in it, as when a woman
+  adopts alone. If either has one, a child of the same mother alone is `mother > son` or
+  `mother > daughter`.
 - **So a mother's children by two men are called 兄 and so on if neither man is in the clan,** and
   full siblings are called 同母兄 if only one's record gives their father. The records can't settle
   this. Ranks count only under a recorded birth father, so only dates order children who have none.

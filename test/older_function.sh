@@ -9,12 +9,13 @@ chmod -R u+w copy
 program=copy/$(basename "$PROGRAM")
 function_file=$(echo "$program".foreign/*/project/kinship.py)
 
-# Runs compare with a function that does $1 for the pair 3 and 17, and otherwise answers 某.
+# Runs compare with a function that does $1 for what #3 calls #$relative, and otherwise answers 某.
+relative=17
 compare_with() {
   rm -rf "$(dirname "$function_file")/__pycache__"
   cat > "$function_file" <<END
 def kinship_term(me, other):
-    if (me["number"], other["number"]) == (3, 17):
+    if (me["number"], other["number"]) == (3, $relative):
         $1
     return "某"
 END
@@ -48,3 +49,8 @@ done
 # So does every other way to end without a result.
 expect_failure 'raise ValueError("two\nlines")'
 expect_failure 'raise SystemExit(0)'
+
+# The function is asked about a speaker paired with themselves too, though that label isn't used.
+relative=3
+expect_failure 'return None'
+grep -q 'it returned NoneType, not text, for what #3 calls #3"' error
