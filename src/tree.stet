@@ -109,22 +109,3 @@ pub fn generations(route: [Hop]) -> Int {
 
   route.sum(hop => hop.link.rise)
 }
-
-spec fn are_opposite(a: Link, b: Link) -> Bool {
-  (a is :parent) == (b is :child) and (a is :child) == (b is :parent)
-}
-
-pub spec fn is_way_back(route: [Hop], back: [Hop]) -> Bool {
-  back.size == route.size
-    and every at in 0..route.size { are_opposite(route[at].link, back[route.size - 1 - at].link) }
-}
-
-// If a route goes up two generations, the way back goes down exactly two, and so for any number.
-pub proof fn way_back_undoes_generations(route: [Hop], back: [Hop]) {
-  require is_way_back(route, back)
-  claim generations(back) == -generations(route)
-
-  if route.size > 0 {
-    way_back_undoes_generations(route[..route.size - 1], back[1..])
-  }
-}
