@@ -229,6 +229,6 @@ checked at run time. Tests check that the terms in book/terms.csv imply an order
 rows ask for it, and that they cover the male line at up to 12 steps up and down, and at 1,200. But
 nothing checks that they're good Chinese usage.
 
-src/routes.stet defines the closest paths for the proofs, and src/ties.stet says which ties may be
-dropped. src/renumbering.stet, src/reversal.stet and src/general_rows.stet state those rules.
+Nothing in src/proofs/ runs. There routes.stet defines the closest paths, and renumbering.stet,
+reversal.stet and general_rows.stet state those rules. src/ties.stet says which ties may be dropped.
 `stet prove --list-claims` lists every claim.

@@ -1,6 +1,6 @@
 // Names relatives, by tracing each line of the clan and matching the path to the editors' table.
 import ./clan { Clan, Id, Line }
-import ./routes { is_closest, is_route, represents }
+import ./proofs/routes { is_closest, is_route, represents }
 import ./search { Search }
 import ./steps { Step, describes, has_recorded_order }
 import ./terms { Term, Terms, is_term_for }

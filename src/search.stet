@@ -7,7 +7,7 @@
 part proofs/search
 
 import ./clan { Id }
-import ./routes {
+import ./proofs/routes {
   are_closest_routes, represents, gives_way, height, is_closer, is_closest, is_descent, is_route,
   is_through_mother, mothers,
 }

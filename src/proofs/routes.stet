@@ -1,7 +1,7 @@
 // Says, for the claims, what a route is and which routes are the closest. None of this runs.
-import ./clan { Id }
-import ./ties { Ties }
-import ./tree { Hop, Tree, is_recorded }
+import ../clan { Id }
+import ../ties { Ties }
+import ../tree { Hop, Tree, is_recorded }
 
 // Whether the hops lead from `start` to `end`, and each is recorded in the tree's line.
 pub spec fn is_route(tree: Tree, start: Id, end: Id, hops: [Hop]) -> Bool {

@@ -1,12 +1,12 @@
-// Proves the rules about general rows. None of this runs.
-import ./clan { Id }
-import ./distance { is_at }
-import ./kinship { Relation, are_relations, is_sound }
+// Proves the rules about general rows. None of this runs: src/terms.stet matches them to paths.
+import ../clan { Id }
+import ../distance { is_at }
+import ../kinship { Relation, are_relations, is_sound }
+import ../steps { Step, describes }
+import ../terms { Terms, fits, has_steps }
+import ../ties { Ties, spare_route_fits_no_row }
+import ../tree { Hop, Tree }
 import ./routes { height, is_closest }
-import ./steps { Step, describes }
-import ./terms { Terms, fits, has_steps }
-import ./ties { Ties, spare_route_fits_no_row }
-import ./tree { Hop, Tree }
 
 // The distance here is the route's, which is the one that's printed beside the term.
 pub proof fn general_term_has_its_rows_steps_and_distance(

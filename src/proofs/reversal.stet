@@ -1,10 +1,10 @@
 // Proves the rule that the reverse lookup finds the way back. None of this runs.
-import ./clan { Id, Line }
-import ./kinship { Answer, Kinship, Relation, are_relations, is_given }
+import ../clan { Id, Line }
+import ../kinship { Answer, Kinship, Relation, are_relations, is_given }
+import ../terms { Terms }
+import ../ties { Ties }
+import ../tree { Hop, Link, Tree, generations, is_recorded }
 import ./routes { gives_way, height, is_closest, is_descent, is_route, mothers }
-import ./terms { Terms }
-import ./ties { Ties }
-import ./tree { Hop, Link, Tree, generations, is_recorded }
 
 // For each path in a lookup, the reverse lookup has one in the same line that goes down as many
 // generations as it went up. It's that very path walked backwards, unless that's spare.
