@@ -1,6 +1,6 @@
 import random
 import ./book { Book }
-import ./samples { clan_file }
+import ./tests/helpers/samples { clan_file }
 import ./sheet { Mistake }
 
 // Each son is written as "born,rank,father", where the father is 101, 102 or blank.

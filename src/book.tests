@@ -1,6 +1,6 @@
 import random
-import ./invented { Invented, Shape, file_of, invent }
-import ./samples { clan_file }
+import ./tests/helpers/invented { Invented, Shape, file_of, invent }
+import ./tests/helpers/samples { clan_file }
 
 fn complaint_about(file: Str) -> Text {
   _ = Book.parse(file) catch mistake { return "{mistake.line}: {mistake.message}" }

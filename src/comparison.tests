@@ -1,4 +1,4 @@
-import ./samples { clan_file, clan_text, terms_text }
+import ./tests/helpers/samples { clan_file, clan_text, terms_text }
 import ./terms { Terms }
 
 fn compared(text: Str, speakers: [Id]) -> List<Comparison> {

@@ -2,9 +2,9 @@
 import random
 import ./birth { Seniority }
 import ./book { Book }
-import ./invented { Invented, Shape, file_of, invent }
-import ./model { PlainRow, PlainStep, Traced }
-import ./samples { clan_text, terms_text }
+import ./tests/helpers/invented { Invented, Shape, file_of, invent }
+import ./tests/helpers/model { PlainRow, PlainStep, Traced }
+import ./tests/helpers/samples { clan_text, terms_text }
 import ./steps { Kin }
 
 fn calls(speaker: Str, relative: Str, line: Line = :birth) -> Text {

@@ -3,10 +3,10 @@ import glue
 import random
 import server/scenarios { CommandResult, run_command, write_file }
 import ./clan { Line }
-import ./invented { Invented, Shape, file_of, invent }
-import ./model { PlainStep, Traced }
+import ./tests/helpers/invented { Invented, Shape, file_of, invent }
+import ./tests/helpers/model { PlainStep, Traced }
 import ./old_terms { OldTerms }
-import ./samples { bad_date_message, clan_file, clan_text, terms_text }
+import ./tests/helpers/samples { bad_date_message, clan_file, clan_text, terms_text }
 
 fn with_book(scene: fn()) {
   scenarios.run(main, autostart: false, files: [("clan", clan_text), ("terms", terms_text)], scene)

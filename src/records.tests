@@ -1,4 +1,4 @@
-import ./samples { bad_date_message, clan_file }
+import ./tests/helpers/samples { bad_date_message, clan_file }
 
 test "every column is read" {
   expect parse(clan_file(["7, 陈明德 ,M,3,1902-03,2,1,2,3,4,5 6"])) == [

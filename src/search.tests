@@ -1,6 +1,6 @@
 import ./book { Book }
 import ./clan { Line }
-import ./samples { clan_file }
+import ./tests/helpers/samples { clan_file }
 import ./terms { Terms }
 
 // Returns each route as the names along it, after the first.

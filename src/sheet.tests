@@ -1,6 +1,6 @@
 import random
 import ./records
-import ./samples { clan_text, terms_text }
+import ./tests/helpers/samples { clan_text, terms_text }
 import ./terms { Terms }
 
 // What a keyboard, or text that's pasted from a web page, can leave in a cell.

@@ -1,6 +1,6 @@
 import ./book { Book }
 import ./clan { Line }
-import ./samples { clan_file }
+import ./tests/helpers/samples { clan_file }
 import ./search { Search }
 import ./terms { Terms }
 import ./ties { Ties }

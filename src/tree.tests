@@ -1,5 +1,5 @@
 import ./book { Book }
-import ./samples { clan_file }
+import ./tests/helpers/samples { clan_file }
 
 test "an adopted son is under one father in each line, and marriages are in both" {
   clan = Book.parse(clan_file([

@@ -1,7 +1,7 @@
-// Helpers that several modules' tests share.
+// The files in book/, and ways to write small ones.
 
-pub const clan_text: Str = embed "../book/clan.csv"
-pub const terms_text: Str = embed "../book/terms.csv"
+pub const clan_text: Str = embed "../../../book/clan.csv"
+pub const terms_text: Str = embed "../../../book/terms.csv"
 
 pub const bad_date_message: Text = "born must be like 1902, 1902-03 or 1902-03-15, with a year of "
   + "three or four digits from 001 to 9998. Leave an unknown date blank"

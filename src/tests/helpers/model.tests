@@ -1,6 +1,6 @@
 // A slow, plain version of the tracing and the table, written from README.md. It shares no code
 // with the program.
-import ./clan { Line }
+import ../../clan { Line }
 import ./invented { Invented }
 
 // Each move is 'u' for up to a parent, 'd' for down to a child, or 'm' for a marriage.
