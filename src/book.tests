@@ -1,13 +1,7 @@
 import random
+import ./tests/helpers/complaints { clan_complaint, complaint }
 import ./tests/helpers/invented { Invented, Shape, file_of, invent }
 import ./tests/helpers/samples { clan_file }
-
-fn complaint_about(file: Str) -> Text {
-  _ = Book.parse(file) catch mistake { return "{mistake.line}: {mistake.message}" }
-  "accepted"
-}
-
-fn complaint(rows: [Str]) -> Text { complaint_about(clan_file(rows)) }
 
 test "a record can name a later one, and a marriage can be on either record or both" {
   people = Book.parse(clan_file([
@@ -22,44 +16,48 @@ test "a record can name a later one, and a marriage can be on either record or b
   expect people.map(person => person.spouses) == [[], [2], [1, 3], [2]]
 }
 
-expect complaint([]) == "accepted"
-expect complaint(["1,甲,M,1,,,,,,,", "1,乙,M,1,,,,,,,"]) == "3: number 1 is also used on line 2"
-expect complaint(["1,甲,M,1,,,2,,,,"]) == "2: there's no record 2"
-expect complaint(["1,甲,M,1,,,,,,,2"]) == "2: there's no record 2"
-expect complaint(["1,甲,M,1,,,,,,,1"]) == "2: a person can't be their own spouse"
+expect clan_complaint([]) == "accepted"
+
+expect clan_complaint(["1,甲,M,1,,,,,,,", "1,乙,M,1,,,,,,,"])
+  == "3: number 1 is also used on line 2"
+
+expect clan_complaint(["1,甲,M,1,,,2,,,,"]) == "2: there's no record 2"
+expect clan_complaint(["1,甲,M,1,,,,,,,2"]) == "2: there's no record 2"
+expect clan_complaint(["1,甲,M,1,,,,,,,1"]) == "2: a person can't be their own spouse"
 
 test "a parent has to be of the right sex" {
-  expect complaint(["1,甲,F,1,,,,,,,", each("2,乙,M,2,,,1,,,,", "2,乙,M,2,,,,,1,,")])
+  expect clan_complaint(["1,甲,F,1,,,,,,,", each("2,乙,M,2,,,1,,,,", "2,乙,M,2,,,,,1,,")])
     == "3: record 1 can't be a father, since its sex isn't M"
-  expect complaint(["1,甲,M,1,,,,,,,", each("2,乙,M,2,,,,1,,,", "2,乙,M,2,,,,,,1,")])
+  expect clan_complaint(["1,甲,M,1,,,,,,,", each("2,乙,M,2,,,,1,,,", "2,乙,M,2,,,,,,1,")])
     == "3: record 1 can't be a mother, since its sex isn't F"
 }
 
 test "nobody is their own ancestor" {
-  expect complaint(["1,甲,M,1,,,1,,,,"]) == "2: 甲 #1 is their own ancestor in the birth line"
-  expect complaint(["1,甲,M,1,,,,,2,,", "2,乙,M,2,,,1,,,,"])
+  expect clan_complaint(["1,甲,M,1,,,1,,,,"]) == "2: 甲 #1 is their own ancestor in the birth line"
+  expect clan_complaint(["1,甲,M,1,,,,,2,,", "2,乙,M,2,,,1,,,,"])
     == "2: 甲 #1 is their own ancestor in the adoptive line"
 }
 
 const father = "1,父,M,1,,,,,,,"
 
 test "two sons can't share a rank, but a son and a daughter can" {
-  expect complaint([father, "2,甲,M,2,,1,1,,,,", "3,乙,M,2,,1,1,,,,"])
+  expect clan_complaint([father, "2,甲,M,2,,1,1,,,,", "3,乙,M,2,,1,1,,,,"])
     == "4: 乙 #3 has the same rank as 甲 #2"
-  expect complaint([father, "2,甲,M,2,,1,1,,,,", "3,乙,F,2,,1,1,,,,"]) == "accepted"
+  expect clan_complaint([father, "2,甲,M,2,,1,1,,,,", "3,乙,F,2,,1,1,,,,"]) == "accepted"
 }
 
 test "ranks have to agree with dates, even past a brother whose date is vague or missing" {
   middle = each("3,乙,M,2,,2,1,,,,", "3,乙,M,2,1900,2,1,,,,")
-  expect complaint([father, "4,丙,M,2,1900-02,3,1,,,,", middle, "2,甲,M,2,1900-11,1,1,,,,"])
+  expect clan_complaint([father, "4,丙,M,2,1900-02,3,1,,,,", middle, "2,甲,M,2,1900-11,1,1,,,,"])
     == "3: 丙 #4 is ranked after 甲 #2, but was born first"
-  expect complaint([father, "4,丙,M,2,1900-11,3,1,,,,", middle, "2,甲,M,2,1900-11,1,1,,,,"])
+  expect clan_complaint([father, "4,丙,M,2,1900-11,3,1,,,,", middle, "2,甲,M,2,1900-11,1,1,,,,"])
     == "accepted"
 }
 
 test "there's always room after the last rank, however large it is" {
   last = "2,甲,M,2,1900,{Int.max_value()},1,,,,"
-  expect complaint([father, last, "3,乙,M,2,1899,,1,,,,", "4,丙,M,2,1901,,1,,,,"]) == "accepted"
+  expect clan_complaint([father, last, "3,乙,M,2,1899,,1,,,,", "4,丙,M,2,1901,,1,,,,"])
+    == "accepted"
 }
 
 // Each date can stand for any day from its first to its last, which are written as YMMDD.
@@ -128,7 +126,7 @@ fn expect_refused_just_if_untrue(children: [Child]) {
     rows.push("{at + 4},子,{sex},2,{child.born.cell},{rank},{parent},,,,")
   }
 
-  found = complaint(rows.map(row => row[..]))
+  found = clan_complaint(rows.map(row => row[..]))
   expect (found == "accepted") == could_be_true(children)
   if found != "accepted" and could_be_true(children.filter(child => child.rank is not none)) {
     line = found.cut(':').0.to_int() else panic("a complaint starts with its line")
@@ -178,9 +176,9 @@ fn shuffled_lines(edit rng: random.Rng, count: Size) -> List<Int> {
 
 fn expect_any_of(complaints: [Text], file: Str) {
   if complaints.is_empty() {
-    expect complaint_about(file) == "accepted"
+    expect complaint(file, Book.parse) == "accepted"
   } else {
-    expect complaints.has(complaint_about(file))
+    expect complaints.has(complaint(file, Book.parse))
   }
 }
 
@@ -217,7 +215,7 @@ test "a clan is refused just if a child isn't 10 to 100 years after a birth pare
 }
 
 test "nothing is checked across a parent who has no date" {
-  expect complaint(["1,祖,M,1,1900,,,,,,", "2,父,M,2,,,1,,,,", "3,子,M,3,1800,,2,,,,"])
+  expect clan_complaint(["1,祖,M,1,1900,,,,,,", "2,父,M,2,,,1,,,,", "3,子,M,3,1800,,2,,,,"])
     == "accepted"
 }
 

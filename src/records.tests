@@ -1,3 +1,4 @@
+import ./tests/helpers/complaints { clan_complaint }
 import ./tests/helpers/samples { bad_date_message, clan_file }
 
 test "every column is read" {
@@ -45,16 +46,16 @@ test "a missing column is refused" {
   expect parse("") fails Mistake { line: 1, message: "there's no column named number" }
 }
 
-fn complaint(row: Str) -> Text {
-  _ = parse(clan_file([row])) catch mistake { return "{mistake.line}: {mistake.message}" }
-  "accepted"
-}
+expect clan_complaint(["1,,M,1,,,,,,,"]) == "2: the name is missing"
+expect clan_complaint(["1,甲,X,1,,,,,,,"]) == "2: sex must be M or F"
+expect clan_complaint(["1,甲,M,1,c1900,,,,,,"]) == "2: {bad_date_message}"
 
-expect complaint("1,,M,1,,,,,,,") == "2: the name is missing"
-expect complaint("1,甲,X,1,,,,,,,") == "2: sex must be M or F"
-expect complaint("1,甲,M,1,c1900,,,,,,") == "2: {bad_date_message}"
-expect complaint("1,甲,M,1,,,,,,,2;3") == "2: spouses must be record numbers, with spaces between"
-expect complaint("1,甲,M,1,,0,,,,,") == "2: rank must be at least 1"
-expect complaint("one,甲,M,1,,,,,,,") == "2: number must be a whole number"
-expect complaint("1,甲,M") == "2: a row has a different number of cells than the header"
-expect complaint("1,甲,M,1,,,,,,,2,3") == "2: a row has a different number of cells than the header"
+expect clan_complaint(["1,甲,M,1,,,,,,,2;3"])
+  == "2: spouses must be record numbers, with spaces between"
+
+expect clan_complaint(["1,甲,M,1,,0,,,,,"]) == "2: rank must be at least 1"
+expect clan_complaint(["one,甲,M,1,,,,,,,"]) == "2: number must be a whole number"
+expect clan_complaint(["1,甲,M"]) == "2: a row has a different number of cells than the header"
+
+expect clan_complaint(["1,甲,M,1,,,,,,,2,3"])
+  == "2: a row has a different number of cells than the header"

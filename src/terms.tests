@@ -1,10 +1,8 @@
 import random
+import ./tests/helpers/complaints { table_complaint }
+import ./tests/helpers/samples { table_file }
 
-// The table has a distance column if its first row has three cells.
-fn table_of(rows: [Str]) -> Terms {
-  headings = if rows[0].count(",") == 2 { "path,term,distance" } else { "path,term" }
-  Terms.parse("{headings}\n{rows.join("\n")}")
-}
+fn table_of(rows: [Str]) -> Terms { Terms.parse(table_file(rows)) }
 
 fn Terms.text_for(self, path: [Step]) -> Text? { @term_for(path)?.text }
 
@@ -34,31 +32,31 @@ test "an adoptive step takes the ordinary term unless the table has one for it" 
   expect terms.text_for([step(:mother, is_adoptive: true)]) == "母亲"
 }
 
-fn complaint(rows: [Str]) -> Text {
-  _ = table_of(rows) catch mistake { return "{mistake.line}: {mistake.message}" }
-  "accepted"
-}
+expect table_complaint(["father,"]) == "2: the term is missing"
+expect table_complaint(["father > brother > elder adoptive son,甲"]) == "accepted"
 
-expect complaint(["father,"]) == "2: the term is missing"
-expect complaint(["father > brother > elder adoptive son,甲"]) == "accepted"
-expect complaint(["adoptive husband,甲{each("", ",same")}"]) == "2: a spouse can't be adoptive"
-expect complaint(["father > son,甲"]) == "2: write brother or sister for a father's child"
+expect table_complaint(["adoptive husband,甲{each("", ",same")}"])
+  == "2: a spouse can't be adoptive"
+
+expect table_complaint(["father > son,甲"]) == "2: write brother or sister for a father's child"
 
 test "an unknown step is refused" {
   word = each("", "uncle", "eldest brother", "adoptive elder brother", "elder")
-  expect complaint(["father > {word},甲"])
+  expect table_complaint(["father > {word},甲"])
     == "2: \"{word}\" isn't a step such as wife, elder brother or adoptive son"
 }
 
 test "an order with nobody to compare to is refused" {
   path = each("elder son", "elder wife", "elder father", "brother > younger son")
-  expect complaint(["{path},甲"])
+  expect table_complaint(["{path},甲"])
     == "2: only a sibling, or a child on the way back down, can be elder or younger"
 }
 
 test "a row that an earlier one hides is refused" {
-  expect complaint(["brother,甲", "{each("brother", "elder brother", "adoptive brother")},乙"])
-    == "3: this row is never used, since line 2 covers it"
+  expect table_complaint([
+    "brother,甲",
+    "{each("brother", "elder brother", "adoptive brother")},乙",
+  ]) == "3: this row is never used, since line 2 covers it"
 }
 
 test "an exact row may give its distance, or leave it blank" {
@@ -68,11 +66,11 @@ test "an exact row may give its distance, or leave it blank" {
 }
 
 test "an exact row is refused at any other distance" {
-  expect complaint(["father,甲,{each("same", "2 above", "2+ above", "1 below", "1+ below")}"])
+  expect table_complaint(["father,甲,{each("same", "2 above", "2+ above", "1 below", "1+ below")}"])
     == "2: these steps never end at that distance, so change one of the two"
 }
 
-expect complaint(["father,甲,1 up"])
+expect table_complaint(["father,甲,1 up"])
   == "2: distance must be same, or like 2 above, 1 below or 5+ above, with a number from 1 to 999"
 
 // Such as the path for "father, elder brother".
@@ -111,7 +109,7 @@ test "an exact row wins from anywhere, and otherwise the first general row does"
 
 test "only father and son repeat, and with no other word" {
   word = each("mother+", "brother+", "elder son+", "adoptive father+", "father +", "son++", "+")
-  expect complaint(["{word},甲,1+ above"])
+  expect table_complaint(["{word},甲,1+ above"])
     == "2: \"{word}\" can't repeat, so write just father+ or son+, with no other word"
 }
 
@@ -122,12 +120,12 @@ test "each repeats once at most, and father+ comes first" {
     "son+ > wife > father+",
     "father+ > brother > son+ > son+",
   )
-  expect complaint(["{path},甲,1+ above"])
+  expect table_complaint(["{path},甲,1+ above"])
     == "2: a row may have father+ once and son+ once, in that order"
 }
 
 test "a general row needs a distance" {
-  expect complaint(["{each("father+", "son+")},甲{each("", ",")}"])
+  expect table_complaint(["{each("father+", "son+")},甲{each("", ",")}"])
     == "2: a row with father+ or son+ needs a distance, such as same, 1 below or 5+ above, in a "
       + "column named distance"
 }
@@ -140,13 +138,14 @@ test "a general row is refused at a distance that its steps can't reach" {
     "mother > father+,甲,1 above",
     "father > brother > son+,甲,1 above",
   )
-  expect complaint([row]) == "2: these steps never end at that distance, so change one of the two"
+  expect table_complaint([row])
+    == "2: these steps never end at that distance, so change one of the two"
 }
 
-expect complaint(["father+ > {each("son", "son+", "daughter")},甲,same"])
+expect table_complaint(["father+ > {each("son", "son+", "daughter")},甲,same"])
   == "2: this row can never fit at its distance: write brother or sister for a father's child"
 
-expect complaint(["father+ > brother > son+ > elder son,甲,{each("1 below", "1+ below")}"])
+expect table_complaint(["father+ > brother > son+ > elder son,甲,{each("1 below", "1+ below")}"])
   == "2: this row can never fit at its distance: only a sibling, or a child on the way back down, "
     + "can be elder or younger"
 
@@ -158,13 +157,13 @@ test "one acceptable spelling is enough, even if it isn't the shortest or the lo
     "father+ > brother > son > elder son > son > son > wife > mother > mother > son+ > elder son,"
       + "甲,2 below",
   )
-  expect complaint([row]) == "accepted"
+  expect table_complaint([row]) == "accepted"
 }
 
 test "a general row that an earlier one hides is refused" {
   later = each("son", "elder son", "adoptive son")
   distance = each("2 above", "2+ above", "999 above", "3+ above")
-  expect complaint([
+  expect table_complaint([
     "father+ > brother > son+ > son,甲,2+ above",
     "father+ > brother > son+ > elder son,乙,1+ above",
     "father+ > brother > son+ > {later},丙,{distance}",
@@ -172,13 +171,14 @@ test "a general row that an earlier one hides is refused" {
 }
 
 test "other overlaps with a general row are accepted" {
-  expect complaint(["father+,甲,1+ above", "father,乙,"]) == "accepted"
-  expect complaint(["father,甲,", "father+,乙,1 above"]) == "accepted"
-  expect complaint(["father+,甲,2 above", "father+,乙,2+ above"]) == "accepted"
-  expect complaint(["father+,甲,1 above", "father+,乙,2+ above", "father+,丙,1+ above"])
+  expect table_complaint(["father+,甲,1+ above", "father,乙,"]) == "accepted"
+  expect table_complaint(["father,甲,", "father+,乙,1 above"]) == "accepted"
+  expect table_complaint(["father+,甲,2 above", "father+,乙,2+ above"]) == "accepted"
+  expect table_complaint(["father+,甲,1 above", "father+,乙,2+ above", "father+,丙,1+ above"])
     == "accepted"
-  expect complaint(["father+ > father,甲,2+ above", "father > father+,乙,2+ above"]) == "accepted"
-  expect complaint(["father+ > elder brother,甲,1+ above", "father+ > brother,乙,1+ above"])
+  expect table_complaint(["father+ > father,甲,2+ above", "father > father+,乙,2+ above"])
+    == "accepted"
+  expect table_complaint(["father+ > elder brother,甲,1+ above", "father+ > brother,乙,1+ above"])
     == "accepted"
 }
 
@@ -207,14 +207,15 @@ test "a general row is accepted just if an exact row that it stands for is" (see
     )
   )
   reached = spellings.keys()
-    .filter(exact => complaint(["{exact},甲"]) == "accepted")
+    .filter(exact => table_complaint(["{exact},甲"]) == "accepted")
     .map(exact => exact.count("father") + exact.count("mother") - exact.count("son"))
 
-  expect (complaint(["{path},甲,same"]) == "accepted") == reached.has(0)
+  expect (table_complaint(["{path},甲,same"]) == "accepted") == reached.has(0)
   for count in 1..=3 {
     for (sign, word) in [(1, "above"), (-1, "below")] {
-      expect (complaint(["{path},甲,{count} {word}"]) == "accepted") == reached.has(sign * count)
-      expect (complaint(["{path},甲,{count}+ {word}"]) == "accepted")
+      expect (table_complaint(["{path},甲,{count} {word}"]) == "accepted")
+        == reached.has(sign * count)
+      expect (table_complaint(["{path},甲,{count}+ {word}"]) == "accepted")
         == reached.any(rise => sign * rise >= count)
     }
   }

@@ -11,3 +11,9 @@ pub fn clan_file(rows: [Str]) -> Text {
   "number,name,sex,generation,born,rank,father,mother,adoptive_father,adoptive_mother,spouses\n"
     + rows.join("\n")
 }
+
+// Makes a table of these rows. It has a distance column if its first row has three cells.
+pub fn table_file(rows: [Str]) -> Text {
+  has_distance = rows.first()?.count(",") == 2
+  "path,term{if has_distance { ",distance" } else { "" }}\n{rows.join("\n")}"
+}
