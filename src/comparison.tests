@@ -1,10 +1,10 @@
-import ./tests/helpers/samples { clan_file, clan_text, terms_text }
-import ./terms { Terms }
+import ./tests/helpers/samples { clan_file, clan_text }
+import ./tests/helpers/tables { shipped_terms }
 
 fn compared(text: Str, speakers: [Id]) -> List<Comparison> {
   book = Book.parse(text)
   var all = List<Comparison>()
-  for_each(book, Kinship(book.clan, Terms.parse(terms_text)), speakers, pair => all.push(pair))
+  for_each(book, Kinship(book.clan, shipped_terms), speakers, pair => all.push(pair))
   all
 }
 

@@ -1,17 +1,16 @@
 // These tests use the table in book/, first with the clan there and then with generated ones.
 import random
-import ./birth { Seniority }
 import ./book { Book }
 import ./tests/helpers/invented { Invented, Shape, file_of, invent }
 import ./tests/helpers/model { PlainRow, PlainStep, Traced }
 import ./tests/helpers/samples { clan_text, terms_text }
-import ./steps { Kin }
+import ./tests/helpers/tables { no_terms, shipped_terms, table_of, text_for }
 
 fn calls(speaker: Str, relative: Str, line: Line = :birth) -> Text {
   book = Book.parse(clan_text)
   from = book.records.find_where(record => record.name == speaker) else panic("no {speaker}")
   to = book.records.find_where(record => record.name == relative) else panic("no {relative}")
-  kinship = Kinship(book.clan, Terms.parse(terms_text))
+  kinship = Kinship(book.clan, shipped_terms)
   answer = kinship.viewpoint(from).answer(to)
   found = if line is :birth { answer.birth } else { answer.adoptive }
   found.map(relation => relation.term?.text else "?").join(" ")
@@ -56,7 +55,7 @@ test "a cousin marriage gives both terms, the closer first" {
 }
 
 test "a term implies an order just if its row asks for that order, of the relative that it's about" {
-  for entry in Terms.parse(terms_text).entries {
+  for entry in shipped_terms.entries {
     term = entry.term.replace("兄弟", "").replace("姐妹", "").replace("伯叔", "")
     last_by_blood = entry.path.last_where(pattern => pattern.kin is not :husband | :wife)
     order = last_by_blood?.seniority
@@ -65,35 +64,18 @@ test "a term implies an order just if its row asks for that order, of the relati
   }
 }
 
-const shipped_terms: Terms = Terms.parse(terms_text)
-const no_terms: Terms = Terms.parse("path,term")
-
-// The shipped table's term for such steps as "father elder-brother adoptive-son ".
-fn shipped_term(words: Str) -> Text? {
-  path = words.words().map(word => {
-    (order, kin) = word.cut('-')
-    Step {
-      kin: Kin.from_name(kin else order) else panic("{word} isn't a step"),
-      is_adoptive: order == "adoptive",
-      person: 0,
-      peer: none,
-      seniority: Seniority.from_name(order),
-    }
-  })
-
-  shipped_terms.term_for(path)?.text
-}
+fn shipped_term(path: Str) -> Text? { text_for(shipped_terms, path) }
 
 // The paths that go up through this many fathers, across to a sibling and down through this many
 // children, to a man, his wife or his daughter. The last of them by blood has the `order`.
 fn collateral(fathers: Int, children: Int, order: Str) -> List<Text> {
-  up = "father ".repeat(fathers)
+  up = "father > ".repeat(fathers)
   if children == 0 {
-    return ["brother", "brother wife", "sister"].map(end => "{up}{order}{end}")
+    return ["brother", "brother > wife", "sister"].map(end => "{up}{order}{end}")
   }
 
-  sons = "son ".repeat(children - 1)
-  ["son", "son wife", "daughter"].map(end => "{up}brother {sons}{order}{end}")
+  sons = "son > ".repeat(children - 1)
+  ["son", "son > wife", "daughter"].map(end => "{up}brother > {sons}{order}{end}")
 }
 
 const depths: List<Int> = [0, 1, 2, 3, 4, 5, 6, 7, 8, 9, 10, 11, 12, 1_200]
@@ -102,15 +84,18 @@ const depths: List<Int> = [0, 1, 2, 3, 4, 5, 6, 7, 8, 9, 10, 11, 12, 1_200]
 fn male_line() -> List<Text> {
   var paths = List<Text>()
   for sons in depths {
-    for end in ["son", "son wife", "daughter"] {
-      paths.extend(["son ".repeat(sons) + end, "adoptive-" + "son ".repeat(sons) + end])
+    for end in ["son", "son > wife", "daughter"] {
+      paths.extend(["son > ".repeat(sons) + end, "adoptive " + "son > ".repeat(sons) + end])
     }
   }
 
   for fathers in depths {
-    for end in ["", "wife", "mother"] { paths.push("father ".repeat(fathers + 1) + end) }
+    for end in ["father", "father > wife", "father > mother"] {
+      paths.push("father > ".repeat(fathers) + end)
+    }
+
     for children in depths {
-      orders: List<Str> = if children <= fathers { ["", "elder-", "younger-"] } else { [""] }
+      orders: List<Str> = if children <= fathers { ["", "elder ", "younger "] } else { [""] }
       for order in orders { paths.append(collateral(fathers, children, order)) }
     }
   }
@@ -124,22 +109,23 @@ test "the shipped table names the whole male line, with the order known or not" 
 
 test "a wife calls her husband's line as he does, unless she has a term of her own" {
   for path in male_line() {
-    is_close = path.replace("elder-", "").replace("younger-", "").trim() is "father" | "brother"
-      | "brother wife" | "sister"
-    hers = shipped_term("husband {path}")
+    is_close = path.replace("elder ", "").replace("younger ", "") is "father" | "brother"
+      | "brother > wife" | "sister"
+    hers = shipped_term("husband > {path}")
     expect hers is not none and (hers == shipped_term(path)) == not is_close
   }
 }
 
 test "distant kin get the usual terms" {
-  expect shipped_term("father father father brother son son elder-son") == "族兄"
-  expect shipped_term("father father father brother son son younger-daughter") == "族妹"
-  expect shipped_term("father father father brother son younger-son") == "族叔"
-  expect shipped_term("father father father brother son son") == "族伯叔"
-  expect shipped_term("father father father brother son son son son wife") == "族侄媳"
-  expect shipped_term("father father father father father") == "远祖"
-  expect shipped_term("father father father father mother") == "远祖母"
-  expect shipped_term("son son son son daughter") == "远孙女"
+  other_branch = "father > father > father > brother > son"
+  expect shipped_term("{other_branch} > son > elder son") == "族兄"
+  expect shipped_term("{other_branch} > son > younger daughter") == "族妹"
+  expect shipped_term("{other_branch} > younger son") == "族叔"
+  expect shipped_term("{other_branch} > son") == "族伯叔"
+  expect shipped_term("{other_branch} > son > son > son > wife") == "族侄媳"
+  expect shipped_term("father > father > father > father > father") == "远祖"
+  expect shipped_term("father > father > father > father > mother") == "远祖母"
+  expect shipped_term("son > son > son > son > daughter") == "远孙女"
 }
 
 // Returns the answer for every pair, keyed by their positions in `people`.
@@ -198,8 +184,8 @@ fn terms_up_to(limit: HopLimit, people: [Invented]) -> Terms {
   }
 
   // A row with fewer words would hide one that has more.
-  rows = paths.keys().sorted_by(path => -path.count(" ")).map(path => "{path},{path}\n")
-  Terms.parse("path,term\n" + rows.join(""))
+  rows = paths.keys().sorted_by(path => -path.count(" ")).map(path => "{path},{path}")
+  table_of(rows.map(row => row[..]))
 }
 
 fn words(relation: Relation) -> Text { relation.steps.map(step => step.words()).join(" > ") }
@@ -326,18 +312,19 @@ fn outline(steps: Str) -> Text {
 // The ways that a row could begin with the path. One that ends at a parent may be halfway through a
 // step to a brother or a sister.
 fn beginnings(people: [Invented], line: Line, speaker: Int, path: Traced) -> List<Text> {
-  whole = outline(kin_words(path))
+  whole = outline(bare_path(path))
   child = people[path.people.get(path.people.size - 2) else speaker]
   parent = if model.is_fatherless(child, line) { "mother " } else { "father " }
   before = whole.strip_suffix(parent) else return [whole]
   [whole, "{before}brother ", "{before}sister "]
 }
 
-fn kin_words(path: Traced) -> Text { path.steps.map(step => step.kin[..]).join(" > ") }
+// Such as "brother > wife", with no order or adoption.
+fn bare_path(path: Traced) -> Text { path.steps.map(step => step.kin[..]).join(" > ") }
 
-fn table_of(rows: [PlainRow]) -> Terms {
-  lines = rows.map(row => "{row.path},{row.term},{row.distance}\n")
-  Terms.parse("path,term,distance\n" + lines.join(""))
+fn parse_rows(rows: [PlainRow]) -> Terms {
+  lines = rows.map(row => "{row.path},{row.term},{row.distance}")
+  table_of(lines.map(line => line[..]))
 }
 
 fn model_term(rows: [PlainRow], path: Traced) -> Term? {
@@ -348,7 +335,7 @@ fn model_term(rows: [PlainRow], path: Traced) -> Term? {
 // Of the ties that are over the limit and begin none of the rows, any one may be kept for each kind
 // and distance.
 fn expect_paths_of_model(people: [Invented], line: Line, tie_limit: Size, rows: [PlainRow] = []) {
-  answers = all_answers(people, in_order(people), table_of(rows), tie_limit)
+  answers = all_answers(people, in_order(people), parse_rows(rows), tie_limit)
   outlines = rows.flat_map(row => row.spellings(people.size)).map(exact => outline(exact))
   for from in 0..people.size {
     for to, expected in model.paths_from(people, line, from) {
@@ -406,7 +393,7 @@ test "a tie over the limit is kept just if it begins a row, or stands for the ot
   people = invent(shape, seed, 8)
   var rng = random.new(seed)
   paths = model.paths_from(people, line, rng.below(8)).flat_map(each => each)
-  named = Set.of(paths.filter(_ => rng.below(2) == 0).map(kin_words))
+  named = Set.of(paths.filter(_ => rng.below(2) == 0).map(bare_path))
   rows = named.keys().map(path => PlainRow { path, term: "某", distance: "" })
   expect_paths_of_model(people, line, limit, rows)
 }
@@ -442,7 +429,7 @@ fn rows_for(people: [Invented], line: Line, seed: u64) -> List<PlainRow> {
 
       // An exact row always wins, so most are left out.
       if not row.is_general() and rng.below(3) > 0 { continue }
-      _ = table_of(rows + [row]) catch _ { continue }
+      _ = parse_rows(rows + [row]) catch _ { continue }
       rows.push(row)
     }
   }
@@ -471,9 +458,9 @@ test "adding general rows anywhere changes no term that an exact row gave" (
 ) {
   people = invent(shape, seed, 14)
   rows = rows_for(people[..8], :adoptive, seed)
-  exact = table_of(rows.filter(row => not row.is_general()))
+  exact = parse_rows(rows.filter(row => not row.is_general()))
   before = all_answers(people, in_order(people), exact, limit)
-  for pair, after in all_answers(people, in_order(people), table_of(rows), limit) {
+  for pair, after in all_answers(people, in_order(people), parse_rows(rows), limit) {
     expect with_exact_terms(after.birth) == with_exact_terms(before[pair].birth)
     expect with_exact_terms(after.adoptive) == with_exact_terms(before[pair].adoptive)
   }
@@ -481,14 +468,14 @@ test "adding general rows anywhere changes no term that an exact row gave" (
 
 test "renumbering changes no term that a general row gives" (seed: u64, limit: HopLimit) {
   people = invent(:intermarried, seed, 14)
-  expect_same_when_renumbered(people, table_of(rows_for(people[..8], :birth, seed)), limit, seed)
+  expect_same_when_renumbered(people, parse_rows(rows_for(people[..8], :birth, seed)), limit, seed)
 }
 
 // The tests of general rows would show nothing if the generated ones named no paths.
 test "in most clans, the generated general rows name several paths" {
   affected = List.filled_by(20, seed => u64(seed)).count(seed => {
     people = invent(:intermarried, seed, 8)
-    answers = all_answers(people, in_order(people), table_of(rows_for(people, :birth, seed)))
+    answers = all_answers(people, in_order(people), parse_rows(rows_for(people, :birth, seed)))
     answers.count((_, answer) => answer.birth.any(each => each.term?.general_line is not none)) > 5
   })
 

@@ -1,7 +1,7 @@
 import ./book { Book }
 import ./clan { Line }
 import ./tests/helpers/samples { clan_file }
-import ./terms { Terms }
+import ./tests/helpers/tables { table_of }
 
 // Returns each route as the names along it, after the first.
 fn routes(
@@ -15,7 +15,7 @@ fn routes(
   book = Book.parse(clan_file(rows))
   start = book.records.find_where(record => record.name == from) else panic("no {from}")
   end = book.records.find_where(record => record.name == to) else panic("no {to}")
-  Search(Tree(book.clan, line), start, Ties(Terms.parse("path,term\n{row},某"), limit))
+  Search(Tree(book.clan, line), start, Ties(table_of(["{row},某"]), limit))
     .routes_to(end)
     .map(route => route.map(hop => book.records[hop.to].name).join(" "))
 }

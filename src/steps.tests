@@ -1,8 +1,8 @@
 import ./book { Book }
 import ./clan { Line }
-import ./tests/helpers/samples { clan_file }
 import ./search { Search }
-import ./terms { Terms }
+import ./tests/helpers/samples { clan_file }
+import ./tests/helpers/tables { no_terms }
 import ./ties { Ties }
 import ./tree { Tree }
 
@@ -22,7 +22,7 @@ const family: List<Str> = [
 
 fn steps_between(start: Id, end: Id, line: Line = :birth) -> List<Step> {
   tree = Tree(Book.parse(clan_file(family)).clan, line)
-  ties = Ties(Terms.parse("path,term"), 9)
+  ties = Ties(no_terms, 9)
   along(tree, Search(tree, start, ties).routes_to(end)[0])
 }
 

@@ -1,35 +1,27 @@
 import random
 import ./tests/helpers/complaints { table_complaint }
-import ./tests/helpers/samples { table_file }
-
-fn table_of(rows: [Str]) -> Terms { Terms.parse(table_file(rows)) }
-
-fn Terms.text_for(self, path: [Step]) -> Text? { @term_for(path)?.text }
-
-fn step(kin: Kin, order: Seniority? = none, is_adoptive: Bool = false) -> Step {
-  Step { kin, is_adoptive, person: 0, peer: none, seniority: order }
-}
+import ./tests/helpers/tables { path_of, table_of, text_for }
 
 const uncles: List<Str> = ["father > elder brother,伯父", "father>younger  brother,叔父"]
 
 test "a known order chooses the row" {
-  expect table_of(uncles).text_for([step(:father), step(:brother, :elder)]) == "伯父"
-  expect table_of(uncles).text_for([step(:father), step(:brother, :younger)]) == "叔父"
-  expect table_of(uncles).text_for([step(:mother), step(:brother, :elder)]) is none
-  expect table_of(uncles).text_for([step(:father)]) is none
+  expect text_for(table_of(uncles), "father > elder brother") == "伯父"
+  expect text_for(table_of(uncles), "father > younger brother") == "叔父"
+  expect text_for(table_of(uncles), "mother > elder brother") is none
+  expect text_for(table_of(uncles), "father") is none
 }
 
 test "an unknown order gets a row that names no order, or else no term" {
-  path = [step(:father), step(:brother)]
-  expect table_of(uncles).text_for(path) is none
-  expect table_of(uncles + ["father > brother,伯叔父"]).text_for(path) == "伯叔父"
+  path = "father > brother"
+  expect text_for(table_of(uncles), path) is none
+  expect text_for(table_of(uncles + ["father > brother,伯叔父"]), path) == "伯叔父"
 }
 
 test "an adoptive step takes the ordinary term unless the table has one for it" {
   terms = table_of(["adoptive father,嗣父", "father,父亲", "mother,母亲"])
-  expect terms.text_for([step(:father, is_adoptive: true)]) == "嗣父"
-  expect terms.text_for([step(:father)]) == "父亲"
-  expect terms.text_for([step(:mother, is_adoptive: true)]) == "母亲"
+  expect text_for(terms, "adoptive father") == "嗣父"
+  expect text_for(terms, "father") == "父亲"
+  expect text_for(terms, "adoptive mother") == "母亲"
 }
 
 expect table_complaint(["father,"]) == "2: the term is missing"
@@ -61,8 +53,8 @@ test "a row that an earlier one hides is refused" {
 
 test "an exact row may give its distance, or leave it blank" {
   terms = table_of(["father > father,祖父,{each("", "2 above", "1+ above", "2+ above")}"])
-  expect terms.text_for([step(:father), step(:father)]) == "祖父"
-  expect terms.text_for([step(:father), step(:father), step(:father)]) is none
+  expect text_for(terms, "father > father") == "祖父"
+  expect text_for(terms, "father > father > father") is none
 }
 
 test "an exact row is refused at any other distance" {
@@ -73,37 +65,29 @@ test "an exact row is refused at any other distance" {
 expect table_complaint(["father,甲,1 up"])
   == "2: distance must be same, or like 2 above, 1 below or 5+ above, with a number from 1 to 999"
 
-// Such as the path for "father, elder brother".
-fn path_of(text: Str) -> List<Step> {
-  text.split(',').map(words => {
-    pattern = parse_pattern(words) else panic("\"{words}\" isn't a step")
-    step(pattern.kin, pattern.seniority, pattern.needs_adoption)
-  })
-}
-
 test "a repeated step is one or more, by birth or adoption, at the row's distance" {
   terms = table_of(["father+ > brother > son+,甲,1+ above"])
-  expect terms.text_for(path_of("father, father, brother, son")) == "甲"
-  expect terms.text_for(path_of("father, adoptive father, father, brother, adoptive son")) == "甲"
-  expect terms.text_for(path_of("father, brother")) is none
-  expect terms.text_for(path_of("father, brother, son")) is none
-  expect terms.text_for(path_of("father, mother, father, brother, son")) is none
-  expect terms.text_for(path_of("father, father, brother, son, wife")) is none
+  expect text_for(terms, "father > father > brother > son") == "甲"
+  expect text_for(terms, "father > adoptive father > father > brother > adoptive son") == "甲"
+  expect text_for(terms, "father > brother") is none
+  expect text_for(terms, "father > brother > son") is none
+  expect text_for(terms, "father > mother > father > brother > son") is none
+  expect text_for(terms, "father > father > brother > son > wife") is none
 }
 
 test "a repeated step leaves the others of its kin their own" {
   terms = table_of(["adoptive father > father+ > adoptive father,甲,1+ above"])
-  expect terms.text_for(path_of("adoptive father, father, father, adoptive father")) == "甲"
-  expect terms.text_for(path_of("adoptive father, father, adoptive father, father")) is none
-  expect terms.text_for(path_of("adoptive father, adoptive father")) is none
+  expect text_for(terms, "adoptive father > father > father > adoptive father") == "甲"
+  expect text_for(terms, "adoptive father > father > adoptive father > father") is none
+  expect text_for(terms, "adoptive father > adoptive father") is none
 }
 
 test "an exact row wins from anywhere, and otherwise the first general row does" {
   terms = table_of(["father+,甲,3+ above", "father+,乙,2+ above", "father > father > father,丙,"])
-  expect terms.term_for(path_of("father, father")) == Term { text: "乙", general_line: 3 }
-  expect terms.term_for(path_of("father, father, father"))
+  expect terms.term_for(path_of("father > father")) == Term { text: "乙", general_line: 3 }
+  expect terms.term_for(path_of("father > father > father"))
     == Term { text: "丙", general_line: none }
-  expect terms.term_for(path_of("father, father, father, father"))
+  expect terms.term_for(path_of("father > father > father > father"))
     == Term { text: "甲", general_line: 2 }
 }
 
