@@ -15,12 +15,6 @@ pub data Invented {
   rank: Int?,
 }
 
-fn someone(edit rng: random.Rng, earlier: [Invented], is_male: Bool, percent: Int) -> Int? {
-  if rng.below(100) >= percent { return none }
-  candidates = List.filled_by(earlier.size, at => at).filter(at => earlier[at].is_male == is_male)
-  rng.choice(candidates)
-}
-
 // One person is born every five months, so that neighbors often share a year. But nobody is born
 // until their birth parents are ten.
 fn next_birth_month(earlier: [Invented], parents: [Int?]) -> Int {
@@ -39,73 +33,72 @@ fn date(edit rng: random.Rng, birth_month: Int) -> Text {
   ["", "{year}", "{year}-{month}", "{year}-{month}-15"][rng.below(4)]
 }
 
-// Nobody marries a birth parent, but any other marriage may be drawn.
-fn unless_parent(spouse: Int?, father: Int?, mother: Int?) -> Int? {
-  if spouse == father or spouse == mother { none } else { spouse }
+// What a shape of clan draws for each person.
+data Draw {
+  is_male: Bool,
+  father: Int?,
+  mother: Int?,
+  adoptive_father: Int?,
+  adoptive_mother: Int?,
+  spouses: List<Int?>,
 }
 
-fn scattered(seed: u64, size: Int) -> List<Invented> {
-  var rng = random.new(seed), people = List<Invented>()
-  for _ in 0..size {
-    is_male = rng.below(5) < 3
-    father = someone(edit rng, people, true, 70)
-    mother = someone(edit rng, people, false, 55)
-    birth_month = next_birth_month(people, [father, mother])
-    elders = people.count(other => other.father == father and other.is_male == is_male)
-    person = Invented {
-      is_male,
-      father,
-      mother,
-      adoptive_father: someone(edit rng, people, true, 15),
-      adoptive_mother: someone(edit rng, people, false, 10),
-      spouses: [
-        someone(edit rng, people, not is_male, 35),
-        someone(edit rng, people, not is_male, 10),
-      ].filter_map(spouse => unless_parent(spouse, father, mother)),
-      birth_month,
-      born: date(edit rng, birth_month),
-      rank: if rng.below(2) == 0 { elders + 1 } else { none },
-    }
-
-    people.push(person)
+// Makes the next person to be born. Nobody marries a birth parent, but any other marriage stands.
+fn newborn(edit rng: random.Rng, earlier: [Invented], draw: Draw) -> Invented {
+  Draw { is_male, father, mother, adoptive_father, adoptive_mother, spouses } = draw
+  birth_month = next_birth_month(earlier, [father, mother])
+  elders = earlier.count(other => other.father == father and other.is_male == is_male)
+  Invented {
+    is_male,
+    father,
+    mother,
+    adoptive_father,
+    adoptive_mother,
+    spouses: spouses.filter_map(id => if id == father or id == mother { none } else { id }),
+    birth_month,
+    born: date(edit rng, birth_month),
+    rank: if rng.below(2) == 0 { elders + 1 } else { none },
   }
+}
 
-  people
+// Any earlier person of the right sex may be a parent or a spouse.
+fn scattered(edit rng: random.Rng, earlier: [Invented]) -> Draw {
+  is_male = rng.below(5) < 3
+  Draw {
+    is_male,
+    father: someone(edit rng, earlier, true, 70),
+    mother: someone(edit rng, earlier, false, 55),
+    adoptive_father: someone(edit rng, earlier, true, 15),
+    adoptive_mother: someone(edit rng, earlier, false, 10),
+    spouses: [
+      someone(edit rng, earlier, not is_male, 35),
+      someone(edit rng, earlier, not is_male, 10),
+    ],
+  }
+}
+
+fn someone(edit rng: random.Rng, earlier: [Invented], is_male: Bool, percent: Int) -> Int? {
+  if rng.below(100) >= percent { return none }
+  candidates = List.filled_by(earlier.size, at => at).filter(at => earlier[at].is_male == is_male)
+  rng.choice(candidates)
 }
 
 // Each generation has two men and two women, who nearly all have parents in the one before. So more
 // routes tie than in a scattered clan.
-fn intermarried(seed: u64, size: Int) -> List<Invented> {
-  var rng = random.new(seed), people = List<Invented>()
-  for position in 0..size {
-    is_male = position % 4 < 2
-    elders_start = position / 4 * 4 - 4
-    father = one_of_two(edit rng, elders_start, 80)
-    mother = one_of_two(edit rng, elders_start + 2, 80)
-    birth_month = next_birth_month(people, [father, mother])
-    elders = people.count(other => other.father == father and other.is_male == is_male)
+fn intermarried(edit rng: random.Rng, position: Int) -> Draw {
+  is_male = position % 4 < 2
+  elders_start = position / 4 * 4 - 4
 
-    // A man may marry into the generation before his, so that routes can tie at different
-    // distances.
-    spouses_start = elders_start + if is_male { 2 } else { 4 }
-    person = Invented {
-      is_male,
-      father,
-      mother,
-      adoptive_father: one_of_two(edit rng, elders_start, 15),
-      adoptive_mother: one_of_two(edit rng, elders_start + 2, 10),
-      spouses: [one_of_two(edit rng, spouses_start, 40)].filter_map(
-        spouse => unless_parent(spouse, father, mother)
-      ),
-      birth_month,
-      born: date(edit rng, birth_month),
-      rank: if rng.below(2) == 0 { elders + 1 } else { none },
-    }
-
-    people.push(person)
+  // A man may marry into the generation before his, so that routes can tie at different distances.
+  spouses_start = elders_start + if is_male { 2 } else { 4 }
+  Draw {
+    is_male,
+    father: one_of_two(edit rng, elders_start, 80),
+    mother: one_of_two(edit rng, elders_start + 2, 80),
+    adoptive_father: one_of_two(edit rng, elders_start, 15),
+    adoptive_mother: one_of_two(edit rng, elders_start + 2, 10),
+    spouses: [one_of_two(edit rng, spouses_start, 40)],
   }
-
-  people
 }
 
 fn one_of_two(edit rng: random.Rng, first: Int, percent: Int) -> Int? {
@@ -115,10 +108,17 @@ fn one_of_two(edit rng: random.Rng, first: Int, percent: Int) -> Int? {
 pub type Shape = scattered | intermarried
 
 pub fn invent(shape: Shape, seed: u64, size: Int) -> List<Invented> {
-  match shape {
-    :scattered => scattered(seed, size)
-    :intermarried => intermarried(seed, size)
+  var rng = random.new(seed), people = List<Invented>()
+  for position in 0..size {
+    draw = match shape {
+      :scattered => scattered(edit rng, people)
+      :intermarried => intermarried(edit rng, position)
+    }
+
+    people.push(newborn(edit rng, people, draw))
   }
+
+  people
 }
 
 // Writes the clan's file, with the record number `numbers[position]` for each person. The rows are
