@@ -151,7 +151,7 @@ fn run(command: Command) {
   }
 }
 
-fn main() -> u8 {
+pub fn main() -> u8 {
   command = cli.read<Command>("kinship") catch e { return cli.report(e) }
   run(command) catch e {
     return match e {

@@ -3,20 +3,11 @@ import glue
 import random
 import server/scenarios { CommandResult, run_command, write_file }
 import ./clan { Line }
+import ./old_terms { OldTerms }
+import ./tests/helpers/commands { expect_clan_refused, printed, refused, with_book, with_files }
 import ./tests/helpers/invented { Invented, Shape, file_of, invent }
 import ./tests/helpers/model { PlainStep, Traced }
-import ./old_terms { OldTerms }
 import ./tests/helpers/samples { bad_date_message, clan_file, clan_text, terms_text }
-
-fn with_book(scene: fn()) {
-  scenarios.run(main, autostart: false, files: [("clan", clan_text), ("terms", terms_text)], scene)
-}
-
-fn printed(lines: [Str]) -> CommandResult { CommandResult { stdout: lines.join("\n") + "\n" } }
-
-fn refused(message: Str) -> CommandResult {
-  CommandResult { exit_code: 2, stderr: "kinship: {message}\n" }
-}
 
 test "term shows the path, and whom each birth order is measured against" with scenarios {
   with_book(() => {
@@ -136,23 +127,6 @@ test "a date with no dashes, or a zero for an unknown year, decides no order" wi
     ]))
     expect run_command("term sons terms 2 3") == refused("sons:4: {bad_date_message}")
   })
-}
-
-// Expects every command to refuse the clan, even for two strangers who are added after its rows.
-fn expect_clan_refused(rows: [Str], message: Str) {
-  write_file("bad", clan_file(rows) + "\n8,客,M,1,,,,,,,\n9,宾,M,1,,,,,,,")
-  for command in [
-    "term bad terms 2 1",
-    "term bad terms 2 3",
-    "term bad terms 8 9",
-    "compare bad terms",
-    "compare bad terms --from 1",
-    "compare bad terms --from 8 --all",
-    "children bad 1",
-    "children bad 8",
-  ] {
-    expect run_command(command) == refused("bad:{message}")
-  }
 }
 
 test "a placeholder or a shortened year decides no order" with scenarios {
@@ -441,7 +415,7 @@ test "compare stops, with no totals, if the older function fails" with scenarios
 }
 
 // Two branches that part four generations above 甲五 and 乙五.
-const branches: List<Str> = [
+const two_branches: List<Str> = [
   "1,始,M,1,,,,,,,",
   "2,甲二,M,2,,1,1,,,,",
   "3,乙二,M,2,,2,1,,,,",
@@ -472,12 +446,8 @@ const to_other_branch: Text =
   "    father 甲四 #6 > father 甲三 #4 > father 甲二 #2 > brother 乙二 #3 "
     + "(younger than 甲二 #2) > son 乙三 #5 (order with 甲三 #4 unknown)"
 
-fn with_general_rows(clan: Str, scene: fn()) {
-  scenarios.run(main, autostart: false, files: [("clan", clan), ("terms", general_rows)], scene)
-}
-
 test "term says which general row gave the term" with scenarios {
-  with_general_rows(clan_file(branches), () => {
+  with_files(clan_file(two_branches), general_rows, () => {
     expect run_command("term clan terms 8 9") == printed([
       "甲五 #8 → 乙五 #9",
       "  both lines: 族兄, same generation (general row, line 2)",
@@ -487,7 +457,7 @@ test "term says which general row gave the term" with scenarios {
 }
 
 test "compare judges a general row's term like any other" with scenarios {
-  with_general_rows(clan_file(branches), () => {
+  with_files(clan_file(two_branches), general_rows, () => {
     expect run_command("compare clan terms --from 8") == printed([
       "甲五 #8 → 始 #1",
       "  old label: 高祖父 (corrected)",
@@ -515,7 +485,7 @@ test "compare judges a general row's term like any other" with scenarios {
 }
 
 test "a general row doesn't guess an order" with scenarios {
-  with_general_rows(clan_file(branches).replace("1875", ""), () => {
+  with_files(clan_file(two_branches).replace("1875", ""), general_rows, () => {
     expect run_command("term clan terms 8 7") == printed([
       "甲五 #8 → 乙四 #7",
       "  both lines: no term for \"father > father > father > younger brother > son > son\", "
@@ -526,7 +496,7 @@ test "a general row doesn't guess an order" with scenarios {
 }
 
 test "a general row can name one line, and an exact row the other" with scenarios {
-  with_general_rows(clan_file(branches).replace("1900,,7,,", "1900,,7,,6"), () => {
+  with_files(clan_file(two_branches).replace("1900,,7,,", "1900,,7,,6"), general_rows, () => {
     expect run_command("term clan terms 7 9") == printed([
       "乙四 #7 → 乙五 #9",
       "  birth line: 儿子, 1 generation below",
@@ -618,6 +588,10 @@ fn plain_term(path: Traced) -> Text? {
 
 // A person's name is their position, and their record number is 100 more.
 fn plain_label(person: Int) -> Text { "{person} #{person + 100}" }
+
+fn plain_clan(people: [Invented]) -> Text {
+  file_of(people, List.filled_by(people.size, at => at + 100))
+}
 
 fn plain_kin(step: PlainStep) -> Text {
   if step.is_adoptive { "adoptive {step.kin}" } else { step.kin }
@@ -714,7 +688,7 @@ test "compare prints just the labels that the table contradicts, each with all o
   counts = ["confirmed", "corrected", "not in the table"].map(
     word => "{verdicts.count(each => each == word)} {word}"
   )
-  with_invented(people, () => {
+  with_files(plain_clan(people), plain_table(), () => {
     run = run_command(if lists_all { "compare clan terms --all" } else { "compare clan terms" })
     expect run.exit_code == 0 and run.stderr == ""
     var blocks = run.stdout.split_text("\n\n").list()
@@ -728,7 +702,7 @@ test "term prints all of the paths between two people" (shape: Shape, seed: u64)
   speaker = random.new(seed).below(clan_size)
   birth = model.paths_from(people, :birth, speaker)
   adoptive = model.paths_from(people, :adoptive, speaker)
-  with_invented(people, () => {
+  with_files(plain_clan(people), plain_table(), () => {
     for relative in 0..clan_size {
       if relative == speaker { continue }
       run = run_command("term clan terms {speaker + 100} {relative}")
@@ -739,55 +713,48 @@ test "term prints all of the paths between two people" (shape: Shape, seed: u64)
   })
 }
 
-fn with_invented(people: [Invented], scene: fn()) {
-  clan = file_of(people, List.filled_by(people.size, at => at + 100))
-  scenarios.run(main, autostart: false, files: [("clan", clan), ("terms", plain_table())], scene)
-}
-
-fn with_branches(scene: fn()) {
-  clan = clan_file([
-    "1,陈德厚,M,1,1820,,,,,,2 9",
-    "2,王氏,F,1,1823,,,,,,",
-    "3,陈文礼,M,2,,3,1,9,,,",
-    "4,陈文义,M,2,,2,1,2,,,8 16",
-    "5,陈文仁,M,2,1845,1,1,2,,,",
-    "6,陈文淑,F,2,1855,,1,2,,,",
-    "7,陈文贞,F,2,1850-04,,1,9,,,",
-    "8,张氏,F,2,,,,,,,",
-    "9,李氏,F,1,,,,,,,",
-    "10,陈世泰,M,3,1885,1,4,16,,,",
-    "11,陈世安,M,3,1874,1,3,,,,",
-    "12,陈世宁,M,3,1877,2,3,,4,8,",
-    "13,陈世兰,F,3,,1,4,16,,,",
-    "14,陈世康,M,3,1870-04-09,2,5,,,,",
-    "15,陈世平,M,3,1870-04-09,1,5,,,,",
-    "16,李氏,F,2,,,,,,,",
-  ])
-  scenarios.run(main, autostart: false, files: [("branches", clan)], scene)
-}
+// A man with two wives, their five children, and an heir who is given from one son to another.
+const three_generations: Text = clan_file([
+  "1,陈德厚,M,1,1820,,,,,,2 9",
+  "2,王氏,F,1,1823,,,,,,",
+  "3,陈文礼,M,2,,3,1,9,,,",
+  "4,陈文义,M,2,,2,1,2,,,8 16",
+  "5,陈文仁,M,2,1845,1,1,2,,,",
+  "6,陈文淑,F,2,1855,,1,2,,,",
+  "7,陈文贞,F,2,1850-04,,1,9,,,",
+  "8,张氏,F,2,,,,,,,",
+  "9,李氏,F,1,,,,,,,",
+  "10,陈世泰,M,3,1885,1,4,16,,,",
+  "11,陈世安,M,3,1874,1,3,,,,",
+  "12,陈世宁,M,3,1877,2,3,,4,8,",
+  "13,陈世兰,F,3,,1,4,16,,,",
+  "14,陈世康,M,3,1870-04-09,2,5,,,,",
+  "15,陈世平,M,3,1870-04-09,1,5,,,,",
+  "16,李氏,F,2,,,,,,,",
+])
 
 test "children lists sons and then daughters, by their dates and ranks" with scenarios {
-  with_branches(() => {
-    expect run_command("children branches 1") == printed([
+  with_files(three_generations, "", () => {
+    expect run_command("children clan 1") == printed([
       "陈德厚 #1",
       "  both lines:",
       "    sons, eldest first: 陈文仁 #5, 陈文义 #4, 陈文礼 #3",
       "    daughters, eldest first: 陈文贞 #7, 陈文淑 #6",
     ])
-    expect run_command("children branches 王氏") == printed([
+    expect run_command("children clan 王氏") == printed([
       "王氏 #2",
       "  both lines:",
       "    sons, eldest first: 陈文仁 #5, 陈文义 #4",
       "    daughter: 陈文淑 #6",
     ])
-    expect run_command("children branches 5")
+    expect run_command("children clan 5")
       == printed(["陈文仁 #5", "  both lines:", "    sons, eldest first: 陈世平 #15, 陈世康 #14"])
   })
 }
 
 test "children lists an heir among the adoptive parents' children" with scenarios {
-  with_branches(() => {
-    expect run_command("children branches 陈文义") == printed([
+  with_files(three_generations, "", () => {
+    expect run_command("children clan 陈文义") == printed([
       "陈文义 #4",
       "  birth line:",
       "    son: 陈世泰 #10",
@@ -796,7 +763,7 @@ test "children lists an heir among the adoptive parents' children" with scenario
       "    sons, eldest first: 陈世宁 #12 (adopted), 陈世泰 #10",
       "    daughter: 陈世兰 #13",
     ])
-    expect run_command("children branches 3") == printed([
+    expect run_command("children clan 3") == printed([
       "陈文礼 #3",
       "  birth line:",
       "    sons, eldest first: 陈世安 #11, 陈世宁 #12",
@@ -807,22 +774,22 @@ test "children lists an heir among the adoptive parents' children" with scenario
 }
 
 test "children says when a line has none" with scenarios {
-  with_branches(() => {
-    expect run_command("children branches 8") == printed([
+  with_files(three_generations, "", () => {
+    expect run_command("children clan 8") == printed([
       "张氏 #8",
       "  birth line: no recorded children",
       "  adoptive line:",
       "    son: 陈世宁 #12 (adopted)",
     ])
-    expect run_command("children branches 13")
+    expect run_command("children clan 13")
       == printed(["陈世兰 #13", "  both lines: no recorded children"])
   })
 }
 
 test "children refuses a person who is unknown or shares a name" with scenarios {
-  with_branches(() => {
-    expect run_command("children branches 99") == refused("no record has the number or the name 99")
-    expect run_command("children branches 李氏")
+  with_files(three_generations, "", () => {
+    expect run_command("children clan 99") == refused("no record has the number or the name 99")
+    expect run_command("children clan 李氏")
       == refused("several people have that name, so give a number: 李氏 #9, 李氏 #16")
   })
 }
@@ -981,7 +948,7 @@ test "children prints each line's children, in their true order if it says eldes
   people = invent(shape, seed, 20)
   var rng = random.new(seed), numbers = List.filled_by(people.size, at => at + 100)
   rng.shuffle(edit numbers)
-  scenarios.run(main, autostart: false, files: [("clan", file_of(people, numbers))], () => {
+  with_files(file_of(people, numbers), "", () => {
     for parent, number in numbers {
       birth = plain_children(people, numbers, :birth, parent)
       adoptive = plain_children(people, numbers, :adoptive, parent)
