@@ -3,56 +3,12 @@ import random
 import server/scenarios { CommandResult, run_command, write_file }
 import ./old_terms { OldTerms }
 import ./tests/helpers/commands { expect_clan_refused, printed, refused, with_book, with_files }
-import ./tests/helpers/invented { Invented, Shape, file_of, invent }
-import ./tests/helpers/model { PlainStep, Traced }
+import ./tests/helpers/invented { Shape, invent }
+import ./tests/helpers/model
+import ./tests/helpers/plain_report {
+  Block, clan_size, plain_block, plain_clan, plain_label, plain_table, plain_term, read_block,
+}
 import ./tests/helpers/samples { bad_date_message, clan_file, clan_text, terms_text }
-
-test "term shows the path, and whom each birth order is measured against" with scenarios {
-  with_book(() => {
-    expect run_command("term clan terms 20 陈世安") == printed([
-      "陈世康 #20 → 陈世安 #17",
-      "  both lines: 堂兄, same generation",
-      "    father 陈文仁 #5 > brother 陈文礼 #3 (younger than 陈文仁 #5) > son 陈世安 #17 (older than 陈世康 #20)",
-    ])
-    expect run_command("term clan terms 36 37") == printed([
-      "陈永清 #36 → 陈永明 #37",
-      "  both lines: 兄弟, same generation",
-      "    brother 陈永明 #37 (order with 陈永清 #36 unknown)",
-    ])
-  })
-}
-
-test "term keeps the lines apart, and the reverse lookup is as far below" with scenarios {
-  with_book(() => {
-    expect run_command("term clan terms 35 4") == printed([
-      "陈永和 #35 → 陈文义 #4",
-      "  birth line: 伯祖父, 2 generations above",
-      "    father 陈世宁 #18 > father 陈文礼 #3 > brother 陈文义 #4 (older than 陈文礼 #3)",
-      "  adoptive line: 祖父, 2 generations above",
-      "    father 陈世宁 #18 > adoptive father 陈文义 #4",
-    ])
-    expect run_command("term clan terms 4 35") == printed([
-      "陈文义 #4 → 陈永和 #35",
-      "  birth line: 侄孙, 2 generations below",
-      "    brother 陈文礼 #3 (younger than 陈文义 #4) > son 陈世宁 #18 > son 陈永和 #35",
-      "  adoptive line: 孙子, 2 generations below",
-      "    adoptive son 陈世宁 #18 > son 陈永和 #35",
-    ])
-  })
-}
-
-test "term says when there's no term, or no relation" with scenarios {
-  with_book(() => {
-    write_file("few", clan_file(["1,甲,M,1,,,,,,,", "2,乙\u{1b},M,2,,,,,1,,"]))
-    write_file("empty", "path,term\n")
-    expect run_command("term few empty 2 1") == printed([
-      "乙\u{fffd} #2 → 甲 #1",
-      "  birth line: no recorded relation",
-      "  adoptive line: no term for \"adoptive father\", 1 generation above",
-      "    adoptive father 甲 #1",
-    ])
-  })
-}
 
 // Each man has three sons with the next one's daughter, and no marriage is recorded.
 test "a row for a distant ancestor doesn't multiply the paths between in-laws" with scenarios {
@@ -567,84 +523,6 @@ test "a general row is refused if it has no distance, could never fit or is hidd
   })
 }
 
-// The rest of this file works out what the commands should print, from the plain model.
-
-const kin_words = ["father", "mother", "son", "daughter", "brother", "sister", "husband", "wife"]
-
-// A path of one or two steps is its own term.
-fn plain_table() -> Text {
-  pairs = kin_words
-    .flat_map(first => kin_words.map(second => "{first} > {second}"))
-    .filter(path => path != "father > son" and path != "father > daughter")
-  paths = kin_words.map(kin => Text(kin)) + pairs
-  "path,term\n" + paths.map(path => "{path},{path}\n").join("")
-}
-
-fn plain_term(path: Traced) -> Text? {
-  if path.steps.size <= 2 { path.steps.map(step => step.kin[..]).join(" > ") } else { none }
-}
-
-// A person's name is their position, and their record number is 100 more.
-fn plain_label(person: Int) -> Text { "{person} #{person + 100}" }
-
-fn plain_clan(people: [Invented]) -> Text {
-  file_of(people, List.filled_by(people.size, at => at + 100))
-}
-
-fn plain_kin(step: PlainStep) -> Text {
-  if step.is_adoptive { "adoptive {step.kin}" } else { step.kin }
-}
-
-fn plain_step(step: PlainStep) -> Text {
-  person = "{plain_kin(step)} {plain_label(step.person)}"
-  peer = plain_label(step.peer else return person)
-  order = step.order else return "{person} (order with {peer} unknown)"
-  "{person} ({if order == "elder" { "older" } else { "younger" }} than {peer})"
-}
-
-fn plain_section(title: Str, paths: [Traced]) -> List<Text> {
-  if paths.is_empty() { return ["  {title}: no recorded relation"] }
-  paths.map(path => {
-    row = path.steps.map(step => (step.order.map(order => "{order} ") else "") + plain_kin(step))
-    term = plain_term(path) else "no term for \"{row.join(" > ")}\""
-    distance = match path.generations {
-      0 => "same generation"
-      1 => "1 generation above"
-      -1 => "1 generation below"
-      count if count > 0 => "{count} generations above"
-      count => "{-count} generations below"
-    }
-
-    "  {title}: {term}, {distance}\n    {path.steps.map(plain_step).join(" > ")}"
-  })
-}
-
-// What's printed about one pair. The model doesn't order tied paths, so they're sorted.
-data Block { heading: List<Text>, paths: List<Text> }
-
-fn plain_block(take heading: List<Text>, birth: [Traced], adoptive: [Traced]) -> Block {
-  paths = if birth == adoptive {
-    plain_section("both lines", birth)
-  } else {
-    plain_section("birth line", birth) + plain_section("adoptive line", adoptive)
-  }
-
-  Block { heading, paths: paths.sorted() }
-}
-
-fn read_block(text: Str, heading_size: Size) -> Block {
-  lines = text.lines()
-  var paths = List<Text>()
-  for line in lines[heading_size..] {
-    if line.starts_with("    ") { paths[paths.size - 1] += "\n{line}" } else { paths.push(line) }
-  }
-
-  Block { heading: lines[..heading_size].map(line => Text(line)), paths: paths.sorted() }
-}
-
-// No path among seven people has more than six hops, so every tie is shown.
-const clan_size = 7
-
 test "compare prints just the labels that the table contradicts, each with all of its paths" (
   shape: Shape,
   seed: u64,
@@ -692,22 +570,6 @@ test "compare prints just the labels that the table contradicts, each with all o
     var blocks = run.stdout.split_text("\n\n").list()
     expect blocks.pop() == "42 compared: {counts.join(", ")}\n"
     expect blocks.map(block => read_block(block, 2)) == expected
-  })
-}
-
-test "term prints all of the paths between two people" (shape: Shape, seed: u64) with scenarios {
-  people = invent(shape, seed, clan_size)
-  speaker = random.new(seed).below(clan_size)
-  birth = model.paths_from(people, :birth, speaker)
-  adoptive = model.paths_from(people, :adoptive, speaker)
-  with_files(plain_clan(people), plain_table(), () => {
-    for relative in 0..clan_size {
-      if relative == speaker { continue }
-      run = run_command("term clan terms {speaker + 100} {relative}")
-      expect run.exit_code == 0 and run.stderr == ""
-      heading: List<Text> = ["{plain_label(speaker)} → {plain_label(relative)}"]
-      expect read_block(run.stdout, 1) == plain_block(heading, birth[relative], adoptive[relative])
-    }
   })
 }
 
