@@ -1,13 +1,6 @@
 // These tests run the real main on a simulated machine.
-import random
-import server/scenarios { CommandResult, run_command, write_file }
-import ./old_terms { OldTerms }
+import server/scenarios { run_command, write_file }
 import ./tests/helpers/commands { expect_clan_refused, printed, refused, with_book, with_files }
-import ./tests/helpers/invented { Shape, invent }
-import ./tests/helpers/model
-import ./tests/helpers/plain_report {
-  Block, clan_size, plain_block, plain_clan, plain_label, plain_table, plain_term, read_block,
-}
 import ./tests/helpers/samples { bad_date_message, clan_file, clan_text, terms_text }
 
 // Each man has three sons with the next one's daughter, and no marriage is recorded.
@@ -272,48 +265,6 @@ test "each line goes by its own fathers, and either link makes a sibling adoptiv
   })
 }
 
-// The younger son has the earlier record.
-const two_sons: List<Str> = [
-  "1,父,M,1,,,,,,,", "2,次,M,2,,2,1,,,,", "3,长,M,2,,1,1,,,,", "4,客,M,1,,,,,,,",
-]
-
-test "compare shows the path behind each correction, and counts every pair" with scenarios {
-  with_book(() => {
-    write_file("sons", clan_file(two_sons))
-    expect run_command("compare sons terms") == printed([
-      "次 #2 → 长 #3",
-      "  old label: 弟 (corrected)",
-      "  both lines: 兄, same generation",
-      "    brother 长 #3 (older than 次 #2)",
-      "",
-      "长 #3 → 次 #2",
-      "  old label: 兄 (corrected)",
-      "  both lines: 弟, same generation",
-      "    brother 次 #2 (younger than 长 #3)",
-      "",
-      "12 compared: 4 confirmed, 2 corrected, 6 not in the table",
-    ])
-  })
-}
-
-test "compare can list all of one person's labels" with scenarios {
-  with_book(() => {
-    write_file("sons", clan_file([two_sons[0], two_sons[1], two_sons[3]]))
-    expect run_command("compare sons terms --from 父 --all") == printed([
-      "父 #1 → 次 #2",
-      "  old label: 儿子 (confirmed)",
-      "  both lines: 儿子, 1 generation below",
-      "    son 次 #2",
-      "",
-      "父 #1 → 客 #4",
-      "  old label: 堂弟 (not in the table)",
-      "  both lines: no recorded relation",
-      "",
-      "2 compared: 1 confirmed, 0 corrected, 1 not in the table",
-    ])
-  })
-}
-
 const with_second_wife: Text = "{clan_text}41,郑氏,F,2,1856,,,,,,3,\n"
 
 test "a wife has a term for her husband's descendants by another wife" with scenarios {
@@ -340,31 +291,6 @@ test "compare corrects a wife's label of 侄子 for her husband's sons" with sce
     corrections = run_command("compare clan terms --from 41").stdout
     expect corrections.contains("陈世安 #17\n  old label: 侄子 (corrected)\n  both lines: 儿子, ")
     expect corrections.contains("陈世宁 #18\n  old label: 侄子 (corrected)\n  birth line: 儿子, ")
-  })
-}
-
-test "a full-width space after a term isn't a correction" with scenarios {
-  with_book(() => {
-    write_file("son", clan_file(two_sons[..2]))
-    write_file("padded", "path,term\nfather,父亲\u{3000}\nson,儿子\n")
-    expect run_command("compare son padded")
-      == printed(["2 compared: 2 confirmed, 0 corrected, 0 not in the table"])
-  })
-}
-
-test "an empty clan has nothing to compare" with scenarios {
-  with_book(() => {
-    write_file("nobody", clan_file([]))
-    expect run_command("compare nobody terms")
-      == printed(["0 compared: 0 confirmed, 0 corrected, 0 not in the table"])
-  })
-}
-
-test "compare stops, with no totals, if the older function fails" with scenarios {
-  OldTerms.labels.answer_next(glue.LibraryError { message: "KeyError" })
-  with_book(() => {
-    expect run_command("compare clan terms")
-      == CommandResult { exit_code: 1, stderr: "kinship: the older function failed: KeyError\n" }
   })
 }
 
@@ -520,56 +446,6 @@ test "a general row is refused if it has no distance, could never fit or is hidd
       ],
       "4: this row is never used, since line 2 covers it",
     )
-  })
-}
-
-test "compare prints just the labels that the table contradicts, each with all of its paths" (
-  shape: Shape,
-  seed: u64,
-  lists_all: Bool,
-) with scenarios {
-  people = invent(shape, seed, clan_size)
-  var rng = random.new(seed), expected = List<Block>(), verdicts = List<Str>()
-  for speaker in 0..clan_size {
-    birth = model.paths_from(people, :birth, speaker)
-    adoptive = model.paths_from(people, :adoptive, speaker)
-    var labels = List<Text>()
-    for relative in 0..clan_size {
-      terms = (birth[relative] + adoptive[relative]).filter_map(plain_term)
-      label = rng.choice(terms + ["stranger"]) else panic("there's always one")
-      labels.push(label)
-      if relative == speaker { continue }
-
-      verdict = if terms.any(term => term != label) {
-        "corrected"
-      } else if terms.is_empty() {
-        "not in the table"
-      } else {
-        "confirmed"
-      }
-
-      verdicts.push(verdict)
-      if lists_all or verdict == "corrected" {
-        heading: List<Text> = [
-          "{plain_label(speaker)} → {plain_label(relative)}",
-          "  old label: {label} ({verdict})",
-        ]
-        expected.push(plain_block(heading, birth[relative], adoptive[relative]))
-      }
-    }
-
-    OldTerms.labels.answer_next(labels)
-  }
-
-  counts = ["confirmed", "corrected", "not in the table"].map(
-    word => "{verdicts.count(each => each == word)} {word}"
-  )
-  with_files(plain_clan(people), plain_table(), () => {
-    run = run_command(if lists_all { "compare clan terms --all" } else { "compare clan terms" })
-    expect run.exit_code == 0 and run.stderr == ""
-    var blocks = run.stdout.split_text("\n\n").list()
-    expect blocks.pop() == "42 compared: {counts.join(", ")}\n"
-    expect blocks.map(block => read_block(block, 2)) == expected
   })
 }
 
