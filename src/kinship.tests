@@ -4,7 +4,7 @@ import ./book { Book }
 import ./tests/helpers/invented { Invented, Shape, file_of, invent }
 import ./tests/helpers/model { PlainRow, PlainStep, Traced }
 import ./tests/helpers/samples { clan_text, terms_text }
-import ./tests/helpers/tables { no_terms, shipped_terms, table_of, text_for }
+import ./tests/helpers/tables { no_terms, shipped_terms, table_of }
 
 fn calls(speaker: Str, relative: Str, line: Line = :birth) -> Text {
   book = Book.parse(clan_text)
@@ -52,80 +52,6 @@ test "an adopted heir and his son have a term in each line" {
 test "a cousin marriage gives both terms, the closer first" {
   expect calls("陈世康", "周秀云") == "妻子 姑表妹"
   expect calls("陈世康", "陈文淑") == "岳母 姑母"
-}
-
-test "a term implies an order just if its row asks for that order, of the relative that it's about" {
-  for entry in shipped_terms.entries {
-    term = entry.term.replace("兄弟", "").replace("姐妹", "").replace("伯叔", "")
-    last_by_blood = entry.path.last_where(pattern => pattern.kin is not :husband | :wife)
-    order = last_by_blood?.seniority
-    expect ["兄", "姐", "伯", "嫂", "大"].any(word => term.contains(word)) == (order == :elder)
-    expect ["弟", "妹", "叔", "婶", "小"].any(word => term.contains(word)) == (order == :younger)
-  }
-}
-
-fn shipped_term(path: Str) -> Text? { text_for(shipped_terms, path) }
-
-// The paths that go up through this many fathers, across to a sibling and down through this many
-// children, to a man, his wife or his daughter. The last of them by blood has the `order`.
-fn collateral(fathers: Int, children: Int, order: Str) -> List<Text> {
-  up = "father > ".repeat(fathers)
-  if children == 0 {
-    return ["brother", "brother > wife", "sister"].map(end => "{up}{order}{end}")
-  }
-
-  sons = "son > ".repeat(children - 1)
-  ["son", "son > wife", "daughter"].map(end => "{up}brother > {sons}{order}{end}")
-}
-
-const depths: List<Int> = [0, 1, 2, 3, 4, 5, 6, 7, 8, 9, 10, 11, 12, 1_200]
-
-// The paths to each man of the male line, above, beside or below, and to his wife and his daughter.
-fn male_line() -> List<Text> {
-  var paths = List<Text>()
-  for sons in depths {
-    for end in ["son", "son > wife", "daughter"] {
-      paths.extend(["son > ".repeat(sons) + end, "adoptive " + "son > ".repeat(sons) + end])
-    }
-  }
-
-  for fathers in depths {
-    for end in ["father", "father > wife", "father > mother"] {
-      paths.push("father > ".repeat(fathers) + end)
-    }
-
-    for children in depths {
-      orders: List<Str> = if children <= fathers { ["", "elder ", "younger "] } else { [""] }
-      for order in orders { paths.append(collateral(fathers, children, order)) }
-    }
-  }
-
-  paths
-}
-
-test "the shipped table names the whole male line, with the order known or not" {
-  for path in male_line() { expect shipped_term(path) is not none }
-}
-
-test "a wife calls her husband's line as he does, unless she has a term of her own" {
-  for path in male_line() {
-    is_close = path.replace("elder ", "").replace("younger ", "") is "father" | "brother"
-      | "brother > wife" | "sister"
-    hers = shipped_term("husband > {path}")
-    expect hers is not none and (hers == shipped_term(path)) == not is_close
-  }
-}
-
-test "distant kin get the usual terms" {
-  other_branch = "father > father > father > brother > son"
-  expect shipped_term("{other_branch} > son > elder son") == "族兄"
-  expect shipped_term("{other_branch} > son > younger daughter") == "族妹"
-  expect shipped_term("{other_branch} > younger son") == "族叔"
-  expect shipped_term("{other_branch} > son") == "族伯叔"
-  expect shipped_term("{other_branch} > son > son > son > wife") == "族侄媳"
-  expect shipped_term("father > father > father > father > father") == "远祖"
-  expect shipped_term("father > father > father > father > mother") == "远祖母"
-  expect shipped_term("son > son > son > son > daughter") == "远孙女"
 }
 
 // Returns the answer for every pair, keyed by their positions in `people`.

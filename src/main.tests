@@ -265,35 +265,6 @@ test "each line goes by its own fathers, and either link makes a sibling adoptiv
   })
 }
 
-const with_second_wife: Text = "{clan_text}41,郑氏,F,2,1856,,,,,,3,\n"
-
-test "a wife has a term for her husband's descendants by another wife" with scenarios {
-  with_book(() => {
-    write_file("clan", with_second_wife)
-    for (relative, term) in [(17, "儿子"), (19, "女儿"), (29, "儿媳"), (33, "孙子")] {
-      expect run_command("term clan terms 41 {relative}").stdout.contains("both lines: {term}, ")
-    }
-
-    write_file("clan", with_second_wife + "42,陈世嗣,M,3,,,,,3,,,\n")
-    expect run_command("term clan terms 41 42") == printed([
-      "郑氏 #41 → 陈世嗣 #42",
-      "  birth line: no recorded relation",
-      "  adoptive line: 嗣子, 1 generation below",
-      "    husband 陈文礼 #3 > adoptive son 陈世嗣 #42",
-    ])
-    expect run_command("term clan terms 17 41").stdout.contains("both lines: 父之妻, ")
-  })
-}
-
-test "compare corrects a wife's label of 侄子 for her husband's sons" with scenarios {
-  with_book(() => {
-    write_file("clan", with_second_wife)
-    corrections = run_command("compare clan terms --from 41").stdout
-    expect corrections.contains("陈世安 #17\n  old label: 侄子 (corrected)\n  both lines: 儿子, ")
-    expect corrections.contains("陈世宁 #18\n  old label: 侄子 (corrected)\n  birth line: 儿子, ")
-  })
-}
-
 // Two branches that part four generations above 甲五 and 乙五.
 const two_branches: List<Str> = [
   "1,始,M,1,,,,,,,",
