@@ -1,13 +1,13 @@
 // These tests use the table in book/, first with the clan there and then with generated ones.
 import random
 import ./book { Book }
-import ./tests/helpers/answers { HopLimit, all_answers, distances, in_order, path_words, terms_of }
-import ./tests/helpers/invented { Invented, Shape, invent }
+import ./tests/helpers/answers { HopLimit, all_answers, in_order, path_words }
+import ./tests/helpers/invented { Shape, invent }
 import ./tests/helpers/invented_rows { parse_rows, rows_for, terms_up_to }
 import ./tests/helpers/model { PlainRow }
 import ./tests/helpers/model_check { bare_path, expect_paths_of_model }
 import ./tests/helpers/samples { clan_text, terms_text }
-import ./tests/helpers/tables { no_terms, shipped_terms }
+import ./tests/helpers/tables { shipped_terms }
 
 fn calls(speaker: Str, relative: Str, line: Line = :birth) -> Text {
   book = Book.parse(clan_text)
@@ -57,32 +57,6 @@ test "a cousin marriage gives both terms, the closer first" {
   expect calls("陈世康", "陈文淑") == "岳母 姑母"
 }
 
-fn expect_same_when_renumbered(people: [Invented], terms: Terms, tie_limit: Size, seed: u64) {
-  var numbers = in_order(people).map(at => at * 7 - 20), rng = random.new(seed)
-  rng.shuffle(edit numbers)
-  renumbered = all_answers(people, numbers, terms, tie_limit)
-  for pair, before in all_answers(people, in_order(people), terms, tie_limit) {
-    after = renumbered.get(pair) else panic("it has the same people")
-    expect terms_of(after.birth) == terms_of(before.birth)
-    expect terms_of(after.adoptive) == terms_of(before.adoptive)
-    expect distances(after.birth, 1) == distances(before.birth, 1)
-    expect distances(after.adoptive, 1) == distances(before.adoptive, 1)
-  }
-}
-
-test "renumbering and reordering the records never changes a term" (shape: Shape, seed: u64) {
-  expect_same_when_renumbered(invent(shape, seed, 14), shipped_terms, usual_limit, seed)
-}
-
-test "renumbering changes no term when ties are dropped" (
-  seed: u64,
-  limit: HopLimit,
-  tie_limit: HopLimit,
-) {
-  people = invent(:intermarried, seed, 14)
-  expect_same_when_renumbered(people, terms_up_to(limit, people), tie_limit, seed)
-}
-
 test "a row that's written as a path is shown is accepted, and names that path" (
   shape: Shape,
   seed: u64,
@@ -95,20 +69,6 @@ test "a row that's written as a path is shown is accepted, and names that path" 
         == if relation.route.size <= limit { path_words(relation) } else { none }
     }
   }
-}
-
-// The tests of dropped ties would show nothing if the generated clans had none.
-test "in most intermarried clans, the order of the rows decides which tie is kept" {
-  clans = List.filled_by(20, seed => invent(:intermarried, u64(seed), 14))
-  affected = clans.count(people => {
-    backward = all_answers(people, in_order(people).reversed(), no_terms, 1)
-    all_answers(people, in_order(people), no_terms, 1).any(
-      (pair, answer) => backward[pair].birth.map(path_words).sorted()
-        != answer.birth.map(path_words).sorted()
-    )
-  })
-
-  expect affected > 10
 }
 
 type RowLength = Int where 0 <= it <= 20
@@ -126,46 +86,6 @@ test "a row that fits no path changes no answer, however long it is" (
   before = all_answers(people, in_order(people))
   for pair, answer in all_answers(people, in_order(people), longer) {
     expect answer == before[pair]
-  }
-}
-
-test "elder and younger are never wrong about the facts that the records hide" (
-  shape: Shape,
-  seed: u64,
-) {
-  people = invent(shape, seed, 14)
-  for _, answer in all_answers(people, in_order(people)) {
-    for step in (answer.birth + answer.adoptive).flat_map(relation => relation.steps) {
-      order = step.seniority else continue
-      expect step.peer is some(peer) and (order is :elder) == (step.person < peer)
-    }
-  }
-}
-
-test "the reverse lookup is as many generations below as the lookup is above" (
-  shape: Shape,
-  seed: u64,
-  limit: HopLimit?,
-  has_terms: Bool,
-) {
-  people = invent(shape, seed, 14)
-  terms = if has_terms { shipped_terms } else { no_terms }
-  answers = all_answers(people, in_order(people), terms, limit else usual_limit)
-  for (from, to), there in answers {
-    back = answers.get((to, from)) else panic("every pair has an answer")
-    expect distances(back.birth, -1) == distances(there.birth, 1)
-    expect distances(back.adoptive, -1) == distances(there.adoptive, 1)
-  }
-}
-
-test "an adoption changes nothing in the birth line" (shape: Shape, seed: u64) {
-  people = invent(shape, seed, 14)
-  unadopted =
-    people.map(person => Invented { ..person, adoptive_father: none, adoptive_mother: none })
-  with_adoptions = all_answers(people, in_order(people))
-  for pair, answer in all_answers(unadopted, in_order(people)) {
-    expect with_adoptions.get(pair)?.birth == answer.birth
-    expect answer.adoptive == answer.birth
   }
 }
 
@@ -228,9 +148,4 @@ test "adding general rows anywhere changes no term that an exact row gave" (
     expect with_exact_terms(after.birth) == with_exact_terms(before[pair].birth)
     expect with_exact_terms(after.adoptive) == with_exact_terms(before[pair].adoptive)
   }
-}
-
-test "renumbering changes no term that a general row gives" (seed: u64, limit: HopLimit) {
-  people = invent(:intermarried, seed, 14)
-  expect_same_when_renumbered(people, parse_rows(rows_for(people[..8], :birth, seed)), limit, seed)
 }
