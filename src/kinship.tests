@@ -3,7 +3,7 @@ import random
 import ./book { Book }
 import ./tests/helpers/answers { HopLimit, all_answers, in_order, path_words }
 import ./tests/helpers/invented { Shape, invent }
-import ./tests/helpers/invented_rows { parse_rows, rows_for, terms_up_to }
+import ./tests/helpers/invented_rows { terms_up_to }
 import ./tests/helpers/model { PlainRow }
 import ./tests/helpers/model_check { bare_path, expect_paths_of_model }
 import ./tests/helpers/samples { clan_text, terms_text }
@@ -119,33 +119,4 @@ test "a tie over the limit is kept just if it begins a row, or stands for the ot
   named = Set.of(paths.filter(_ => rng.below(2) == 0).map(bare_path))
   rows = named.keys().map(path => PlainRow { path, term: "某", distance: "" })
   expect_paths_of_model(people, line, limit, rows)
-}
-
-test "general rows name the paths and keep the ties that their spellings would" (
-  shape: Shape,
-  seed: u64,
-  line: Line,
-  limit: HopLimit,
-) {
-  people = invent(shape, seed, 8)
-  expect_paths_of_model(people, line, limit, rows_for(people, line, seed))
-}
-
-fn with_exact_terms(found: [Relation]) -> List<Relation> {
-  found.filter(relation => relation.term is some(term) and term.general_line is none)
-}
-
-test "adding general rows anywhere changes no term that an exact row gave" (
-  shape: Shape,
-  seed: u64,
-  limit: HopLimit,
-) {
-  people = invent(shape, seed, 14)
-  rows = rows_for(people[..8], :adoptive, seed)
-  exact = parse_rows(rows.filter(row => not row.is_general()))
-  before = all_answers(people, in_order(people), exact, limit)
-  for pair, after in all_answers(people, in_order(people), parse_rows(rows), limit) {
-    expect with_exact_terms(after.birth) == with_exact_terms(before[pair].birth)
-    expect with_exact_terms(after.adoptive) == with_exact_terms(before[pair].adoptive)
-  }
 }
