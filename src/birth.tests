@@ -1,3 +1,7 @@
+import server/scenarios { run_command, write_file }
+import ./tests/helpers/commands { expect_clan_refused, refused, with_book }
+import ./tests/helpers/samples { bad_date_message, clan_file }
+
 expect BirthDate.parse("1902") == :in_year(1902)
 expect BirthDate.parse("1902-03") == :in_month(1902, 3)
 expect BirthDate.parse("1902-02-30") == :on_day(1902, 2, 30)
@@ -25,6 +29,28 @@ test "what isn't a date is refused" {
   text = each("", "c1902", "-1902", "1902-", "1902-13", "1902-00", "1902-1-32", "1902-1-1-1")
   expect BirthDate.parse(text) is none
   expect BirthDate.parse("99999999999999999999") is none
+}
+
+test "a date with no dashes, or a zero for an unknown year, decides no order" with scenarios {
+  born = each("19020315", "190203", "0", "0000-03-15")
+  with_book(() => {
+    write_file("sons", clan_file([
+      "1,父,M,1,,,,,,,",
+      "2,甲,M,2,1905,,1,,,,",
+      "3,乙,M,2,{born},,1,,,,",
+    ]))
+    expect run_command("term sons terms 2 3") == refused("sons:4: {bad_date_message}")
+  })
+}
+
+test "a placeholder or a shortened year decides no order" with scenarios {
+  born = each("9999", "02-03-15", "02-03")
+  with_book(
+    () => expect_clan_refused(
+      ["1,陈父,M,1,,,,,,,", "2,甲,M,2,1905,,1,,,,", "3,乙,M,2,{born},,1,,,,"],
+      "4: {bad_date_message}",
+    )
+  )
 }
 
 fn son(father: Size? = none, rank: Rank? = none, born: Str = "") -> Birth {

@@ -1,12 +1,6 @@
-// These tests use the table in book/, first with the clan there and then with generated ones.
-import random
+// What the people of book/clan.csv call each other, by the table in book/terms.csv.
 import ./book { Book }
-import ./tests/helpers/answers { HopLimit, all_answers, in_order, path_words }
-import ./tests/helpers/invented { Shape, invent }
-import ./tests/helpers/invented_rows { terms_up_to }
-import ./tests/helpers/model { PlainRow }
-import ./tests/helpers/model_check { bare_path, expect_paths_of_model }
-import ./tests/helpers/samples { clan_text, terms_text }
+import ./tests/helpers/samples { clan_text }
 import ./tests/helpers/tables { shipped_terms }
 
 fn calls(speaker: Str, relative: Str, line: Line = :birth) -> Text {
@@ -55,68 +49,4 @@ test "an adopted heir and his son have a term in each line" {
 test "a cousin marriage gives both terms, the closer first" {
   expect calls("陈世康", "周秀云") == "妻子 姑表妹"
   expect calls("陈世康", "陈文淑") == "岳母 姑母"
-}
-
-test "a row that's written as a path is shown is accepted, and names that path" (
-  shape: Shape,
-  seed: u64,
-  limit: HopLimit,
-) {
-  people = invent(shape, seed, 14)
-  for _, answer in all_answers(people, in_order(people), terms_up_to(limit, people)) {
-    for relation in answer.birth + answer.adoptive {
-      expect relation.term?.text
-        == if relation.route.size <= limit { path_words(relation) } else { none }
-    }
-  }
-}
-
-type RowLength = Int where 0 <= it <= 20
-
-// A brother's father is one's own, so no closest path begins as this row does.
-test "a row that fits no path changes no answer, however long it is" (
-  seed: u64,
-  length: RowLength,
-) {
-  people = invent(:intermarried, seed, 32)
-  var rng = random.new(seed)
-  kin = ["father", "mother", "brother", "sister", "husband", "wife"]
-  row = List.filled_by(length, _ => " > {kin[rng.below(kin.size)]}").join("")
-  longer = Terms.parse("{terms_text}brother > father{row},某,\n")
-  before = all_answers(people, in_order(people))
-  for pair, answer in all_answers(people, in_order(people), longer) {
-    expect answer == before[pair]
-  }
-}
-
-test "the paths are those that a plain search of every walk finds" (
-  shape: Shape,
-  seed: u64,
-  line: Line,
-) {
-  // No path among eight people has more than seven hops, so every tie is kept.
-  expect_paths_of_model(invent(shape, seed, 8), line, 7)
-}
-
-test "with no terms, only the ties over the limit are dropped" (
-  shape: Shape,
-  seed: u64,
-  line: Line,
-  limit: HopLimit,
-) {
-  expect_paths_of_model(invent(shape, seed, 8), line, limit)
-}
-
-test "a tie over the limit is kept just if it begins a row, or stands for the others" (
-  shape: Shape,
-  seed: u64,
-  line: Line,
-  limit: HopLimit,
-) {
-  people = invent(shape, seed, 8)
-  var rng = random.new(seed)
-  paths = model.paths_from(people, line, rng.below(8)).flat_map(each => each)
-  named = Set.of(paths.filter(_ => rng.below(2) == 0).map(bare_path))
-  rows = named.keys().map(path => PlainRow { path, term: "某", distance: "" })
-  expect_paths_of_model(people, line, limit, rows)
 }

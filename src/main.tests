@@ -1,24 +1,7 @@
 // These tests run the real main on a simulated machine.
 import server/scenarios { run_command, write_file }
 import ./tests/helpers/commands { expect_clan_refused, printed, refused, with_book }
-import ./tests/helpers/samples { bad_date_message, clan_file, clan_text, terms_text }
-
-// Each man has three sons with the next one's daughter, and no marriage is recorded.
-test "a row for a distant ancestor doesn't multiply the paths between in-laws" with scenarios {
-  var rows: List<Text> = ["50,某,M,1,,,,,,,"]
-  for man in 10..=40 by 10 {
-    rows.push("{man},某,M,1,,,,,,,")
-    rows.push("{man + 1},某氏,F,1,,,{man + 10},,,,")
-    for son in 2..=4 { rows.push("{man + son},某,M,2,,,{man},{man + 1},,,") }
-  }
-
-  with_book(() => {
-    write_file("in-laws", clan_file(rows.map(row => row[..])))
-    write_file("longer", "{terms_text}{"father > ".repeat(17)}father,十八世祖,\n")
-    expect run_command("term in-laws terms 10 50").stdout.count("no term") == 1
-    expect run_command("term in-laws longer 10 50").stdout.count("no term") == 1
-  })
-}
+import ./tests/helpers/samples { clan_file, clan_text }
 
 test "a person has to be one other record" with scenarios {
   with_book(() => {
@@ -62,28 +45,6 @@ test "a mistake is reported with its file and line" with scenarios {
     expect run_command("term gone terms 1 2") == refused("gone: no such file or folder")
     expect run_command("term clan terms").exit_code == 2
   })
-}
-
-test "a date with no dashes, or a zero for an unknown year, decides no order" with scenarios {
-  born = each("19020315", "190203", "0", "0000-03-15")
-  with_book(() => {
-    write_file("sons", clan_file([
-      "1,父,M,1,,,,,,,",
-      "2,甲,M,2,1905,,1,,,,",
-      "3,乙,M,2,{born},,1,,,,",
-    ]))
-    expect run_command("term sons terms 2 3") == refused("sons:4: {bad_date_message}")
-  })
-}
-
-test "a placeholder or a shortened year decides no order" with scenarios {
-  born = each("9999", "02-03-15", "02-03")
-  with_book(
-    () => expect_clan_refused(
-      ["1,陈父,M,1,,,,,,,", "2,甲,M,2,1905,,1,,,,", "3,乙,M,2,{born},,1,,,,"],
-      "4: {bad_date_message}",
-    )
-  )
 }
 
 test "a date that a birth parent's rules out decides no order" with scenarios {

@@ -1,5 +1,7 @@
 import ./book { Book }
 import ./clan { Line }
+import ./tests/helpers/invented { Shape, invent }
+import ./tests/helpers/model_check { expect_paths_of_model }
 import ./tests/helpers/samples { clan_file }
 import ./tests/helpers/tables { table_of }
 
@@ -111,4 +113,13 @@ test "a tie between two generations is kept however long it is" {
 
   expect routes(each_weds_the_others_daughter, "A", "B", limit: 0).sorted()
     == ["Adaughter B", "Bdaughter B"]
+}
+
+test "the paths are those that a plain search of every walk finds" (
+  shape: Shape,
+  seed: u64,
+  line: Line,
+) {
+  // No path among eight people has more than seven hops, so every tie is kept.
+  expect_paths_of_model(invent(shape, seed, 8), line, 7)
 }

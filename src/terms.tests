@@ -1,5 +1,8 @@
 import random
+import ./tests/helpers/answers { HopLimit, all_answers, in_order, path_words }
 import ./tests/helpers/complaints { table_complaint }
+import ./tests/helpers/invented { Shape, invent }
+import ./tests/helpers/invented_rows { terms_up_to }
 import ./tests/helpers/tables { path_of, table_of, text_for }
 
 const uncles: List<Str> = ["father > elder brother,伯父", "father>younger  brother,叔父"]
@@ -201,6 +204,20 @@ test "a general row is accepted just if an exact row that it stands for is" (see
         == reached.has(sign * count)
       expect (table_complaint(["{path},甲,{count}+ {word}"]) == "accepted")
         == reached.any(rise => sign * rise >= count)
+    }
+  }
+}
+
+test "a row that's written as a path is shown is accepted, and names that path" (
+  shape: Shape,
+  seed: u64,
+  limit: HopLimit,
+) {
+  people = invent(shape, seed, 14)
+  for _, answer in all_answers(people, in_order(people), terms_up_to(limit, people)) {
+    for relation in answer.birth + answer.adoptive {
+      expect relation.term?.text
+        == if relation.route.size <= limit { path_words(relation) } else { none }
     }
   }
 }
