@@ -106,6 +106,15 @@ test "children doesn't say eldest first of an order that's unknown" with scenari
   })
 }
 
+test "an unknown order still has rank 1 first, and the undated last" with scenarios {
+  clan =
+    clan_file(["1,父,M,1,,,,,,,", "2,丙,M,2,,,1,,,,", "3,乙,M,2,1880,,1,,,,", "4,甲,M,2,,1,1,,,,"])
+  with_files(clan, "", () => {
+    expect run_command("children clan 1")
+      == printed(["父 #1", "  both lines:", "    sons, order unknown: 甲 #4, 乙 #3, 丙 #2"])
+  })
+}
+
 test "rank 1 goes before a blank rank that's in a gap, or in the same year" with scenarios {
   with_book(() => {
     write_file("gap", clan_file([

@@ -9,7 +9,7 @@ import ./tests/helpers/model
 import ./tests/helpers/plain_report {
   Block, clan_size, plain_block, plain_clan, plain_label, plain_table, plain_term, read_block,
 }
-import ./tests/helpers/samples { clan_file, clan_text }
+import ./tests/helpers/samples { clan_file, clan_text, table_file }
 import ./tests/helpers/tables { shipped_terms }
 
 fn compared(text: Str, speakers: [Id]) -> List<Comparison> {
@@ -78,6 +78,31 @@ test "compare can list all of one person's labels" with scenarios {
       "  both lines: no recorded relation",
       "",
       "2 compared: 1 confirmed, 0 corrected, 1 not in the table",
+    ])
+  })
+}
+
+test "a label is judged by the line that has a term, if only one does" with scenarios {
+  clan = clan_file(["1,父,M,1,,,,,,,", "2,甲,M,2,,,1,,3,,", "3,嗣,M,1,,,,,,,", "4,客,F,2,,,,,,,"])
+  with_files(clan, table_file(["adoptive father,嗣父", "father,父亲"]), () => {
+    expect run_command("compare clan terms --from 甲 --all") == printed([
+      "甲 #2 → 父 #1",
+      "  old label: 父亲 (confirmed)",
+      "  birth line: 父亲, 1 generation above",
+      "    father 父 #1",
+      "  adoptive line: no recorded relation",
+      "",
+      "甲 #2 → 嗣 #3",
+      "  old label: 叔父 (corrected)",
+      "  birth line: no recorded relation",
+      "  adoptive line: 嗣父, 1 generation above",
+      "    adoptive father 嗣 #3",
+      "",
+      "甲 #2 → 客 #4",
+      "  old label: 堂妹 (not in the table)",
+      "  both lines: no recorded relation",
+      "",
+      "3 compared: 1 confirmed, 1 corrected, 1 not in the table",
     ])
   })
 }

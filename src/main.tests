@@ -1,7 +1,7 @@
 // These tests run the real main on a simulated machine.
 import server/scenarios { run_command, write_file }
-import ./tests/helpers/commands { expect_clan_refused, printed, refused, with_book }
-import ./tests/helpers/samples { clan_file, clan_text }
+import ./tests/helpers/commands { expect_clan_refused, printed, refused, with_book, with_files }
+import ./tests/helpers/samples { clan_file, clan_text, table_file }
 
 test "a person has to be one other record" with scenarios {
   with_book(() => {
@@ -45,6 +45,15 @@ test "a mistake is reported with its file and line" with scenarios {
     expect run_command("term gone terms 1 2") == refused("gone: no such file or folder")
     expect run_command("term clan terms").exit_code == 2
   })
+}
+
+test "an adoption can't make a man his own ancestor" with scenarios {
+  with_book(
+    () => expect_clan_refused(
+      ["1,甲,M,1,,,,,2,,", "2,乙,M,2,,,1,,,,"],
+      "2: 甲 #1 is their own ancestor in the adoptive line",
+    )
+  )
 }
 
 test "a date that a birth parent's rules out decides no order" with scenarios {
@@ -154,6 +163,22 @@ test "children who have no rank can't outnumber the ranks that are free" with sc
   })
 }
 
+test "a rank that's given is reported before a blank one, even in a later family" with scenarios {
+  with_book(
+    () => expect_clan_refused(
+      [
+        "1,父,M,1,,,,,,,",
+        "2,甲,M,2,1870,1,1,,,,",
+        "3,乙,M,2,1869,,1,,,,",
+        "4,叔,M,1,,,,,,,",
+        "5,丙,M,2,,1,4,,,,",
+        "6,丁,M,2,,1,4,,,,",
+      ],
+      "7: 丁 #6 has the same rank as 丙 #5",
+    )
+  )
+}
+
 test "full siblings aren't called 同母兄 when their father isn't in the clan" with scenarios {
   without_father = clan_text.replace("10,周启山,M,2,1846,,,,,,,\n", "").replace(",10,", ",,")
   with_book(() => {
@@ -226,11 +251,35 @@ test "each line goes by its own fathers, and either link makes a sibling adoptiv
   })
 }
 
+test "a son whom his mother adopts alone is a brother to her fatherless son" with scenarios {
+  clan = clan_file([
+    "1,母,F,1,,,,,,,", "2,甲,M,2,1880,,,1,,,", "3,乙,M,2,1870,,4,1,,1,", "4,父,M,1,,,,,,,",
+  ])
+  with_files(clan, table_file(["elder brother,兄", "mother > elder son,同母兄"]), () => {
+    expect run_command("term clan terms 2 3") == printed([
+      "甲 #2 → 乙 #3",
+      "  birth line: 同母兄, same generation",
+      "    mother 母 #1 > son 乙 #3 (older than 甲 #2)",
+      "  adoptive line: 兄, same generation",
+      "    brother 乙 #3 (older than 甲 #2)",
+    ])
+  })
+}
+
 fn expect_table_refused(rows: [Str], message: Str) {
   write_file("bad", rows.join("\n"))
   for command in ["term clan bad 3 1", "compare clan bad"] {
     expect run_command(command) == refused("bad:{message}")
   }
+}
+
+test "a father's son has to be written as a brother" with scenarios {
+  with_book(
+    () => expect_table_refused(
+      ["path,term", "father,父亲", "father > son,兄弟"],
+      "3: write brother or sister for a father's child",
+    )
+  )
 }
 
 test "a general row is refused if it has no distance, could never fit or is hidden" with scenarios {

@@ -1,8 +1,10 @@
+import server/scenarios { run_command }
 import ./book { Book }
 import ./clan { Line }
+import ./tests/helpers/commands { printed, with_files }
 import ./tests/helpers/invented { Shape, invent }
 import ./tests/helpers/model_check { expect_paths_of_model }
-import ./tests/helpers/samples { clan_file }
+import ./tests/helpers/samples { clan_file, table_file }
 import ./tests/helpers/tables { table_of }
 
 // Returns each route as the names along it, after the first.
@@ -53,6 +55,45 @@ test "a marriage is given beside descent only if it's as close" {
 
 test "two parents with no recorded marriage are joined only through their child" {
   expect routes(family, "Bo", "Gi") == ["Di Gi"]
+}
+
+// 姨 is the speaker's mother's sister, and also his father's brother's wife.
+test "a closer path with no term hides a longer one that has a term" with scenarios {
+  clan = clan_file([
+    "1,祖,M,1,,,,,,,",
+    "2,父,M,2,,,1,,,,5",
+    "3,伯,M,2,,,1,,,,6",
+    "4,甲,M,3,,,2,5,,,",
+    "5,母,F,2,,,7,,,,",
+    "6,姨,F,2,,,7,,,,",
+    "7,外祖,M,1,,,,,,,",
+  ])
+  with_files(clan, table_file(["father > brother > wife,伯叔母"]), () => {
+    expect run_command("term clan terms 4 6") == printed([
+      "甲 #4 → 姨 #6",
+      "  both lines: no term for \"mother > sister\", 1 generation above",
+      "    mother 母 #5 > sister 姨 #6 (order with 母 #5 unknown)",
+    ])
+  })
+}
+
+test "a marriage with no term doesn't hide the closest path by descent" with scenarios {
+  clan = clan_file([
+    "1,祖,M,1,,,,,,,",
+    "2,父,M,2,1850,,1,,,,",
+    "3,姑,F,2,1853,,1,,,,",
+    "4,甲,M,3,1875,,2,,,,5",
+    "5,兰,F,3,1878,,,3,,,",
+  ])
+  with_files(clan, table_file(["father > sister > younger daughter,姑表妹"]), () => {
+    expect run_command("term clan terms 4 5") == printed([
+      "甲 #4 → 兰 #5",
+      "  both lines: 姑表妹, same generation",
+      "    father 父 #2 > sister 姑 #3 (younger than 父 #2) > daughter 兰 #5 (younger than 甲 #4)",
+      "  both lines: no term for \"wife\", same generation",
+      "    wife 兰 #5",
+    ])
+  })
 }
 
 expect routes(family, "Al", "Fu").is_empty()
