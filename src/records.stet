@@ -25,6 +25,8 @@ pub data Record {
 // Such as "陈明德 #7".
 pub fn Record.label(self) -> Text { "{@name} #{@number}" }
 
+pub fn Record.mistake(self, message: Str) -> Mistake { Mistake { line: @line, message } }
+
 data Row {
   number: Int,
   name: Text,

@@ -2,9 +2,10 @@
 // line on an adoption. None of this runs.
 part renumbering_lemmas
 
-import ../book { Book, has_unique_numbers, refers_to }
+import ../book { Book }
 import ../clan { Clan, Id, Line, Parents }
 import ../kinship { Answer, Kinship, Relation, are_relations, is_given, is_sound }
+import ../linking { has_unique_numbers, refers_to }
 import ../records { Record, RecordNumber }
 import ../steps { Step, describes, latest_below }
 import ../terms { Terms, fits, is_term_for, like_paths_fit_same_rows, reads_the_same }
