@@ -1,12 +1,11 @@
 // Joins the records into a Clan, and refuses a book that contradicts itself.
-import graph
 import unicode
 import ./birth { BirthDate, Rank, Sex }
-import ./clan { Clan, Id, Line, Person }
-import ./linking { are_married, is_transcript, link }
+import ./clan { Clan, Id, Line }
+import ./linking { is_transcript, link }
+import ./parentage { has_possible_date, has_possible_marriages }
 import ./ranks
 import ./records { Record, RecordNumber }
-import ./tree { Hop, is_recorded }
 
 // A person has the same position in `records` and in `clan.people`.
 pub type Book { pub readonly records: List<Record>, pub readonly clan: Clan }
@@ -14,49 +13,15 @@ pub type Book { pub readonly records: List<Record>, pub readonly clan: Clan }
   claim every child in @records { has_possible_date(@records, child) }
   claim every child in @records { has_possible_marriages(@records, child) }
 
-spec fn is_born_to(child: Record, parent: Record) -> Bool {
-  child.father == parent.number or child.mother == parent.number
-}
-
-spec fn has_possible_date(all: [Record], child: Record) -> Bool {
-  every parent in all {
-    if is_born_to(child, parent) and child.born is some(date) and parent.born is some(parent_date) {
-      10 <= birth.earliest(date).0 - birth.earliest(parent_date).0 <= 100
-    }
-  }
-}
-
-// Where both have dates, nobody in a book could be as old as their birth father or mother.
-pub proof fn parents_are_born_first(book: Book, child: Id, parent: Id) {
-  require child < book.clan.people.size and book.clan.people[child].born_to.has(parent)
-  claim if book.clan.people[child].birth.date is some(date)
-      and book.clan.people[parent].birth.date is some(parent_date) {
-    parent_date.is_surely_before(date)
-  }
-}
-
-spec fn has_possible_marriages(all: [Record], child: Record) -> Bool {
-  every parent in all {
-    not (is_born_to(child, parent) and are_married(child, parent))
-  }
-}
-
-// No step to a husband or a wife, in either line, is between a birth parent and their child.
-pub proof fn spouses_are_not_parent_and_child(book: Book, line: Line, hop: Hop) {
-  require hop.link is :spouse and is_recorded(book.clan, line, hop)
-  claim not is_recorded(book.clan, :birth, Hop { ..hop, link: :parent })
-  claim not is_recorded(book.clan, :birth, Hop { ..hop, link: :child })
-}
-
 pub fn Book.parse(text: Str) -> Book {
   claim if succeeds { result.records == records.parse(text) }
 
   all = records.parse(text)
   linked = link(all)
-  check_dates(all, linked.people)
-  check_marriages(all, linked.people)
+  parentage.check_dates(all, linked.people)
+  parentage.check_marriages(all, linked.people)
+  for line in Line.all { parentage.check_ancestry(all, linked.people, line) }
   book = Book { clan: linked, records: all }
-  for line in Line.all { book.check_ancestry(line) }
   book.check_ranks()
   book
 }
@@ -77,56 +42,6 @@ pub fn Book.matches(self, who: Str) -> List<Id> {
   }
 
   ids
-}
-
-// Adoptive parents aren't checked, since an heir may be given to a man who is long dead.
-fn check_dates(all: [Record], people: [Person]) {
-  proved require is_transcript(all, people)
-  claim succeeds == every child in all { has_possible_date(all, child) }
-
-  for id, person in people {
-    for parent in person.born_to.list() { check_age(all[parent], all[id]) }
-  }
-}
-
-const min_parent_age = 10
-const max_parent_age = 100
-
-fn check_age(parent: Record, child: Record) {
-  parent_year = parent.born?.year() else return
-  year = child.born?.year() else return
-  if min_parent_age <= year - parent_year <= max_parent_age { return }
-
-  fail child.mistake(
-    "{child.label()}, born in {year}, must be born {min_parent_age} to {max_parent_age} years "
-      + "after their parent {parent.label()}, born in {parent_year}"
-  )
-}
-
-fn check_marriages(all: [Record], people: [Person]) {
-  proved require is_transcript(all, people)
-  claim succeeds == every child in all { has_possible_marriages(all, child) }
-
-  for id, person in people {
-    for parent_id in person.born_to.list() {
-      if not person.spouses.has(parent_id) { continue }
-      (child, parent) = (all[id], all[parent_id])
-      message = "{child.label()} can't be married to their parent {parent.label()}"
-      lister = if child.spouses.has(parent.number) { child } else { parent }
-      fail lister.mistake(message)
-    }
-  }
-}
-
-fn Book.check_ancestry(self, line: Line) {
-  ancestry = graph.Graph.of(@clan.people, (edit edges, person) => {
-    for parent in person.parents(line).list() { edges.add(parent) }
-  })
-
-  _ = ancestry.reverse_toposort() catch cycle {
-    id = Int(cycle.nodes[0])
-    fail @records[id].mistake("{@label(id)} is their own ancestor in the {line.name} line")
-  }
 }
 
 // One father's sons, or his daughters, need different ranks, which agree with their dates. That

@@ -1,6 +1,5 @@
 import random
-import ./tests/helpers/complaints { clan_complaint, complaint }
-import ./tests/helpers/invented { Invented, Shape, file_of, invent }
+import ./tests/helpers/complaints { clan_complaint }
 
 expect clan_complaint(["1,甲,M,1,,,,,,,", "1,乙,M,1,,,,,,,"])
   == "3: number 1 is also used on line 2"
@@ -8,12 +7,6 @@ expect clan_complaint(["1,甲,M,1,,,,,,,", "1,乙,M,1,,,,,,,"])
 expect clan_complaint(["1,甲,M,1,,,2,,,,"]) == "2: there's no record 2"
 expect clan_complaint(["1,甲,M,1,,,,,,,2"]) == "2: there's no record 2"
 expect clan_complaint(["1,甲,M,1,,,,,,,1"]) == "2: a person can't be their own spouse"
-
-test "nobody is their own ancestor" {
-  expect clan_complaint(["1,甲,M,1,,,1,,,,"]) == "2: 甲 #1 is their own ancestor in the birth line"
-  expect clan_complaint(["1,甲,M,1,,,,,2,,", "2,乙,M,2,,,1,,,,"])
-    == "2: 甲 #1 is their own ancestor in the adoptive line"
-}
 
 const father = "1,父,M,1,,,,,,,"
 
@@ -152,84 +145,6 @@ test "that's so for up to seven brothers who compete for the free ranks" (seed: 
     if not could_be_true((sons + [next]).filter(child => child.rank is not none)) { continue }
     sons.push(next)
     expect_refused_just_if_untrue(sons)
-  }
-}
-
-// With these record numbers, the rows are in any order, and each person's number is their line.
-fn shuffled_lines(edit rng: random.Rng, count: Size) -> List<Int> {
-  var lines = List.filled_by(count, at => at + 2)
-  rng.shuffle(edit lines)
-  lines
-}
-
-fn expect_any_of(complaints: [Text], file: Str) {
-  if complaints.is_empty() {
-    expect complaint(file, Book.parse) == "accepted"
-  } else {
-    expect complaints.has(complaint(file, Book.parse))
-  }
-}
-
-fn written_year(person: Invented) -> Int? { person.born.cut('-').0.to_int() }
-
-// Each date in turn is moved to just inside and just outside the limits from someone else's.
-test "a clan is refused just if a child isn't 10 to 100 years after a birth parent" (
-  shape: Shape,
-  seed: u64,
-) {
-  var rng = random.new(seed)
-  sound = invent(shape, seed, 8).map(person => Invented { ..person, rank: none })
-  lines = shuffled_lines(edit rng, sound.size)
-  for moved in 0..sound.size {
-    for gap in [-101, -100, -10, -9, 0, 9, 10, 100, 101] {
-      var people = copy sound, complaints = List<Text>()
-      base = written_year(sound[rng.below(sound.size)]) else 1900
-      people[moved].born = "{base + gap}{["", "-01-01", "-06", "-12-31"][rng.below(4)]}"
-      for at, child in people {
-        year = written_year(child) else continue
-        for parent in [child.father, child.mother].filter_map(each => each) {
-          parent_year = written_year(people[parent]) else continue
-          if parent_year + 10 <= year <= parent_year + 100 { continue }
-          complaints.push(
-            "{lines[at]}: {at} #{lines[at]}, born in {year}, must be born 10 to 100 years after "
-              + "their parent {parent} #{lines[parent]}, born in {parent_year}"
-          )
-        }
-      }
-
-      expect_any_of(complaints, file_of(people, lines))
-    }
-  }
-}
-
-test "nothing is checked across a parent who has no date" {
-  expect clan_complaint(["1,祖,M,1,1900,,,,,,", "2,父,M,2,,,1,,,,", "3,子,M,3,1800,,2,,,,"])
-    == "accepted"
-}
-
-// Each person in turn lists each of the others, of whatever sex and however they're related.
-test "a marriage is refused just if it's to a birth parent, on a line that lists it" (
-  shape: Shape,
-  seed: u64,
-) {
-  var rng = random.new(seed)
-  sound = invent(shape, seed, 8)
-  lines = shuffled_lines(edit rng, sound.size)
-  for lister in 0..sound.size {
-    for listed in 0..sound.size {
-      if listed == lister { continue }
-      var people = copy sound, complaints = List<Text>()
-      people[lister].spouses.push(listed)
-      for (child, parent) in [(lister, listed), (listed, lister)] {
-        if people[child].father != parent and people[child].mother != parent { continue }
-        complaints.push(
-          "{lines[lister]}: {child} #{lines[child]} can't be married to their parent "
-            + "{parent} #{lines[parent]}"
-        )
-      }
-
-      expect_any_of(complaints, file_of(people, lines))
-    }
   }
 }
 

@@ -47,91 +47,6 @@ test "a mistake is reported with its file and line" with scenarios {
   })
 }
 
-test "an adoption can't make a man his own ancestor" with scenarios {
-  with_book(
-    () => expect_clan_refused(
-      ["1,甲,M,1,,,,,2,,", "2,乙,M,2,,,1,,,,"],
-      "2: 甲 #1 is their own ancestor in the adoptive line",
-    )
-  )
-}
-
-test "a date that a birth parent's rules out decides no order" with scenarios {
-  with_book(() => {
-    expect_clan_refused(
-      ["1,陈父,M,1,1875,,,,,,", "2,甲,M,2,1905,,1,,,,", "3,乙,M,2,1092,,1,,,,"],
-      "4: 乙 #3, born in 1092, must be born 10 to 100 years after their parent 陈父 #1, born in 1875",
-    )
-    expect_clan_refused(
-      [
-        "1,陈父,M,1,,,,,,,4",
-        "2,甲,M,2,1905,,1,4,,,",
-        "3,乙,M,2,1981-01-01,,1,4,,,",
-        "4,王氏,F,1,1880-12-31,,,,,,",
-      ],
-      "4: 乙 #3, born in 1981, must be born 10 to 100 years after their parent 王氏 #4, born in 1880",
-    )
-  })
-}
-
-test "a father can be 10 or 100, going by the years alone" with scenarios {
-  with_book(() => {
-    write_file("sons", clan_file([
-      "1,陈父,M,1,1875-06-15,,,,,,",
-      "2,甲,M,2,1885-01-01,,1,,,,",
-      "3,乙,M,2,1975-12-31,,1,,,,",
-    ]))
-    expect run_command("term sons terms 2 3") == printed([
-      "甲 #2 → 乙 #3",
-      "  both lines: 弟, same generation",
-      "    brother 乙 #3 (younger than 甲 #2)",
-    ])
-  })
-}
-
-test "an heir can be given to a man who is long dead" with scenarios {
-  with_book(() => {
-    write_file("heir", clan_file([
-      "1,陈父,M,1,0618,,,,,,",
-      "2,甲,M,2,640-05,,1,,3,,",
-      "3,乙,M,1,038,,,,,,",
-    ]))
-    expect run_command("term heir terms 2 3") == printed([
-      "甲 #2 → 乙 #3",
-      "  birth line: no recorded relation",
-      "  adoptive line: 嗣父, 1 generation above",
-      "    adoptive father 乙 #3",
-    ])
-  })
-}
-
-test "a daughter doesn't call her father 丈夫, whichever record has the marriage" with scenarios {
-  message = "甲 #2 can't be married to their parent 陈父 #1"
-  with_book(() => {
-    expect_clan_refused(["1,陈父,M,1,1875,,,,,,2", "2,甲,F,2,1905,,1,,,,"], "2: {message}")
-    expect_clan_refused(["1,陈父,M,1,1875,,,,,,", "2,甲,F,2,1905,,1,,,,1"], "3: {message}")
-  })
-}
-
-test "an adopted daughter can marry a son of the house" with scenarios {
-  with_book(() => {
-    write_file("house", clan_file([
-      "1,陈父,M,1,1875,,,,,,",
-      "2,甲,F,2,1907,,,,1,,3",
-      "3,乙,M,2,1905,,1,,,,",
-    ]))
-    expect run_command("term house terms 2 3") == printed([
-      "甲 #2 → 乙 #3",
-      "  birth line: 丈夫, same generation",
-      "    husband 乙 #3",
-      "  adoptive line: 丈夫, same generation",
-      "    husband 乙 #3",
-      "  adoptive line: 兄, same generation",
-      "    adoptive brother 乙 #3 (older than 甲 #2)",
-    ])
-  })
-}
-
 test "a first son isn't made the younger brother of a son who has no rank" with scenarios {
   with_book(() => {
     write_file("early", clan_text.replace("陈世康,M,3,1879,2,", "陈世康,M,3,1869,,"))
