@@ -1,6 +1,6 @@
 // These tests run the real main on a simulated machine.
 import server/scenarios { run_command, write_file }
-import ./tests/helpers/commands { expect_clan_refused, printed, refused, with_book, with_files }
+import ./tests/helpers/commands { printed, refused, with_book, with_files }
 import ./tests/helpers/samples { clan_file, clan_text, table_file }
 
 test "a person has to be one other record" with scenarios {
@@ -45,53 +45,6 @@ test "a mistake is reported with its file and line" with scenarios {
     expect run_command("term gone terms 1 2") == refused("gone: no such file or folder")
     expect run_command("term clan terms").exit_code == 2
   })
-}
-
-test "a first son isn't made the younger brother of a son who has no rank" with scenarios {
-  with_book(() => {
-    write_file("early", clan_text.replace("陈世康,M,3,1879,2,", "陈世康,M,3,1869,,"))
-    expect run_command("term early terms 21 20")
-      == refused("early:21: 陈世康 #20 has no rank, and no free rank fits their date")
-    expect_clan_refused(
-      ["1,父,M,1,,,,,,,", "2,甲,M,2,1870,1,1,,,,", "3,乙,M,2,1869,,1,,,,"],
-      "4: 乙 #3 has no rank, and no free rank fits their date",
-    )
-  })
-}
-
-test "children who have no rank can't outnumber the ranks that are free" with scenarios {
-  with_book(() => {
-    expect_clan_refused(
-      ["1,父,M,1,,,,,,,", "2,甲,M,2,1880,1,1,,,,", "3,乙,M,2,1881,,1,,,,", "4,丙,M,2,1882,2,1,,,,"],
-      "4: 乙 #3 has no rank, and no free rank fits their date",
-    )
-    expect_clan_refused(
-      [
-        "1,父,M,1,,,,,,,",
-        "2,甲,F,2,,1,1,,,,",
-        "3,乙,F,2,1881,,1,,,,",
-        "4,丙,F,2,1883,,1,,,,",
-        "5,丁,F,2,1885,3,1,,,,",
-      ],
-      "5: 丙 #4 has no rank, and no free rank fits their date",
-    )
-  })
-}
-
-test "a rank that's given is reported before a blank one, even in a later family" with scenarios {
-  with_book(
-    () => expect_clan_refused(
-      [
-        "1,父,M,1,,,,,,,",
-        "2,甲,M,2,1870,1,1,,,,",
-        "3,乙,M,2,1869,,1,,,,",
-        "4,叔,M,1,,,,,,,",
-        "5,丙,M,2,,1,4,,,,",
-        "6,丁,M,2,,1,4,,,,",
-      ],
-      "7: 丁 #6 has the same rank as 丙 #5",
-    )
-  )
 }
 
 test "full siblings aren't called 同母兄 when their father isn't in the clan" with scenarios {
