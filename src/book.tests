@@ -1,12 +1,5 @@
 import ./tests/helpers/complaints { clan_complaint }
 
-expect clan_complaint(["1,甲,M,1,,,,,,,", "1,乙,M,1,,,,,,,"])
-  == "3: number 1 is also used on line 2"
-
-expect clan_complaint(["1,甲,M,1,,,2,,,,"]) == "2: there's no record 2"
-expect clan_complaint(["1,甲,M,1,,,,,,,2"]) == "2: there's no record 2"
-expect clan_complaint(["1,甲,M,1,,,,,,,1"]) == "2: a person can't be their own spouse"
-
 // Each kind of mistake is put above those that are reported before it.
 test "of several mistakes, the one that's reported goes by its kind and not by its line" {
   mistakes: List<(List<Str>, Str)> = [

@@ -17,6 +17,13 @@ test "a record can name a later one, and a marriage can be on either record or b
 
 expect clan_complaint([]) == "accepted"
 
+expect clan_complaint(["1,甲,M,1,,,,,,,", "1,乙,M,1,,,,,,,"])
+  == "3: number 1 is also used on line 2"
+
+expect clan_complaint(["1,甲,M,1,,,2,,,,"]) == "2: there's no record 2"
+expect clan_complaint(["1,甲,M,1,,,,,,,2"]) == "2: there's no record 2"
+expect clan_complaint(["1,甲,M,1,,,,,,,1"]) == "2: a person can't be their own spouse"
+
 test "a parent has to be of the right sex" {
   expect clan_complaint(["1,甲,F,1,,,,,,,", each("2,乙,M,2,,,1,,,,", "2,乙,M,2,,,,,1,,")])
     == "3: record 1 can't be a father, since its sex isn't M"
