@@ -11,7 +11,8 @@ import ./proofs/routes {
   are_closest_routes, represents, gives_way, height, is_closer, is_closest, is_descent, is_route,
   is_through_mother, mothers,
 }
-import ./steps { kin_after, leads_to_siblings }
+import ./siblings { reaches_shared_parent }
+import ./steps { kin_after }
 import ./ties { Arrival, Ties, spare_route_stays_spare }
 import ./tree { Hop, Link, Tree, is_recorded }
 
@@ -166,7 +167,7 @@ fn extended(tree: Tree, ties: Ties, trail: Trail, position: Size, hop: Hop) -> T
     generations: trail.generations + hop.link.rise,
     stems: ties.continuing(trail.stems, Arrival {
       kin: kin_after(tree, trail.last_hop(), hop),
-      leads_to_siblings: leads_to_siblings(tree, hop),
+      leads_to_siblings: reaches_shared_parent(tree, hop),
     }),
     route: proof_only(trail.route + [hop]),
   }

@@ -1,10 +1,10 @@
 // Turns a route into the steps that a kinship term depends on, such as "father > elder brother".
 import ./birth { Seniority, Sex, seniority }
 import ./clan { Clan, Id }
+import ./siblings { reaches_sibling }
 import ./tree { Hop, Link, Tree, is_recorded }
 
-// A brother or a sister is another child of the same father, or of the same mother if neither has a
-// father in the line, and so is two hops away.
+// A brother or a sister is two hops away, by way of the parent whom the two share.
 pub table Kin | rise: Int | hop_count: Size {
   father      | 1         | 1
   mother      | 1         | 1
@@ -30,23 +30,10 @@ table kin_by(link: Link, sex: Sex) -> Kin {
   :spouse | :female => :wife
 }
 
-fn is_fatherless(tree: Tree, id: Id) -> Bool {
-  tree.clan.people[id].parents(tree.line).father is none
-}
-
-// Whether the hop could be the first half of a step to a brother or a sister.
-pub fn leads_to_siblings(tree: Tree, hop: Hop) -> Bool {
-  hop.link is :parent
-    and (tree.clan.people[hop.to].birth.sex is :male or is_fatherless(tree, hop.from))
-}
-
 // The kin of the step that ends with `hop`.
 pub fn kin_after(tree: Tree, previous: Hop?, hop: Hop) -> Kin {
   sex = tree.clan.people[hop.to].birth.sex
-  if hop.link is :child
-      and previous is some(up)
-      and leads_to_siblings(tree, up)
-      and (tree.clan.people[up.to].birth.sex is :male or is_fatherless(tree, hop.to)) {
+  if previous is some(up) and reaches_sibling(tree, up, hop) {
     return if sex is :male { :brother } else { :sister }
   }
 
