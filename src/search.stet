@@ -11,9 +11,7 @@ import ./proofs/routes {
   are_closest_routes, represents, gives_way, height, is_closer, is_closest, is_descent, is_route,
   is_through_mother, mothers,
 }
-import ./siblings { reaches_shared_parent }
-import ./steps { kin_after }
-import ./ties { Arrival, Ties, spare_route_stays_spare }
+import ./ties { Ties, spare_route_stays_spare }
 import ./tree { Hop, Link, Tree, is_recorded }
 
 table Phase {
@@ -165,10 +163,7 @@ fn extended(tree: Tree, ties: Ties, trail: Trail, position: Size, hop: Hop) -> T
     hop_count: trail.hop_count + 1,
     mother_count: trail.mother_count + if joins_mother_and_child(tree, hop) { 1 } else { 0 },
     generations: trail.generations + hop.link.rise,
-    stems: ties.continuing(trail.stems, Arrival {
-      kin: kin_after(tree, trail.last_hop(), hop),
-      leads_to_siblings: reaches_shared_parent(tree, hop),
-    }),
+    stems: ties.continuing(tree, trail.stems, trail.last_hop(), hop),
     route: proof_only(trail.route + [hop]),
   }
 }

@@ -2,17 +2,19 @@
 // only through their children, can multiply them at each generation, so not all can be.
 part proofs/ties
 
-import ./steps { Kin, Step, describes, ends_at_sibling, has_father, is_male, names_kin }
+import ./siblings { reaches_shared_parent }
+import ./steps { Kin, Step, describes, ends_at_sibling, has_father, is_male, kin_after, names_kin }
 import ./terms { Entry, Pattern, Terms, fits, has_steps }
 import ./tree { Hop, Tree }
 
 // Ties are all given up to this many hops, which reaches a second cousin.
 pub const usual_limit = 6
 
-// An outline is a row of the table with one leg for each hop. So a brother or a sister comes after
-// a leg to the parent whom they share, which has no kin, since that may be a father or a mother.
-// A leg that repeats stands for one hop or more.
-data Leg { kin: Kin?, repeats: Bool = false }
+// An outline is a row of the table with a leg for each hop, so a brother or a sister takes two.
+type Leg =
+  | shared_parent  // the father or the mother on the way to a brother or a sister
+  | one(Kin)
+  | one_or_more(Kin)  // father+ or son+
 
 // The first legs of one or more outlines. `last` has the position of the stem that it extends, and
 // its last leg. `next` has the positions of the stems that extend it.
@@ -39,8 +41,8 @@ spec fn is_trie(stems: [Stem]) -> Bool {
 spec fn outline_of(path: [Pattern]) -> [Leg] {
   last = path.last() else return []
   outline_of(path[..path.size - 1]) + match last.kin {
-    :brother | :sister => [Leg { kin: none }, Leg { kin: last.kin }]
-    else => [Leg { kin: last.kin, repeats: last.repeats }]
+    :brother | :sister => [Leg.shared_parent, :one(last.kin)]
+    else => [if last.repeats { Leg.one_or_more(last.kin) } else { :one(last.kin) }]
   }
 }
 
@@ -71,8 +73,8 @@ fn outline(path: [Pattern]) -> List<Leg> {
   var legs = List<Leg>()
   for pattern in path {
     match pattern.kin {
-      :brother | :sister => legs.extend([Leg { kin: none }, Leg { kin: pattern.kin }])
-      else => legs.push(Leg { kin: pattern.kin, repeats: pattern.repeats })
+      :brother | :sister => legs.extend([Leg.shared_parent, :one(pattern.kin)])
+      else => legs.push(if pattern.repeats { :one_or_more(pattern.kin) } else { :one(pattern.kin) })
     }
   }
 
@@ -107,8 +109,10 @@ fn add_outline(edit stems: List<Stem>, legs: [Leg]) {
 spec fn ends_with(tree: Tree, route: [Hop], leg: Leg) -> Bool {
   hop = route.last() else return false
   is_man = is_male(tree.clan, hop.to)
-  kin = leg.kin else return hop.link is :parent and (is_man or not has_father(tree, hop.from))
-  names_kin(kin, hop.link, is_man, ends_at_sibling(tree, route))
+  match leg {
+    :shared_parent => hop.link is :parent and (is_man or not has_father(tree, hop.from))
+    :one(kin) | :one_or_more(kin) => names_kin(kin, hop.link, is_man, ends_at_sibling(tree, route))
+  }
 }
 
 // Whether the route takes each of the legs in turn, and goes no further.
@@ -117,7 +121,8 @@ spec fn takes(tree: Tree, route: [Hop], legs: [Leg]) -> Bool {
   leg = legs.last() else return false
   before = route[..route.size - 1]
   ends_with(tree, route, leg)
-    and (takes(tree, before, legs[..legs.size - 1]) or (leg.repeats and takes(tree, before, legs)))
+    and (takes(tree, before, legs[..legs.size - 1])
+      or (leg is :one_or_more(_) and takes(tree, before, legs)))
 }
 
 // Whether the route is long, and neither it nor any route that continues it can have a term. One
@@ -136,20 +141,41 @@ pub spec fn Ties.are_stems_of(self, tree: Tree, route: [Hop], positions: [Size])
 pub fn Ties.first_stems(self) -> List<Size> { [0] }
 
 // All that a leg can ask about a hop.
-pub data Arrival { kin: Kin, leads_to_siblings: Bool }
+data Arrival { kin: Kin, is_at_shared_parent: Bool }
+
+fn Arrival.new(tree: Tree, previous: Hop?, hop: Hop) -> Arrival {
+  Arrival {
+    kin: kin_after(tree, previous, hop),
+    is_at_shared_parent: reaches_shared_parent(tree, hop),
+  }
+}
 
 fn Leg.accepts(self, arrival: Arrival) -> Bool {
-  if @kin is some(kin) { kin == arrival.kin } else { arrival.leads_to_siblings }
+  match self {
+    :shared_parent => arrival.is_at_shared_parent
+    :one(kin) | :one_or_more(kin) => kin == arrival.kin
+  }
 }
 
 spec fn is_reached(positions: [Size], arrival: Arrival, at: Int, stem: Stem) -> Bool {
   stem.last is some((earlier, leg))
     and leg.accepts(arrival)
-    and (positions.has(earlier) or (leg.repeats and any each in positions { each == at }))
+    and (positions.has(earlier)
+      or (leg is :one_or_more(_) and any each in positions { each == at }))
 }
 
-// Given the stems that a route takes, returns those that it takes with one more hop.
-pub fn Ties.continuing(self, positions: [Size], arrival: Arrival) -> List<Size> {
+// Given the stems that a route takes and its last hop, returns those that it takes with one more.
+pub fn Ties.continuing(
+  self,
+  tree: Tree,
+  positions: [Size],
+  previous: Hop?,
+  hop: Hop,
+) -> List<Size> {
+  @reached(positions, Arrival(tree, previous, hop))
+}
+
+fn Ties.reached(self, positions: [Size], arrival: Arrival) -> List<Size> {
   claim every at in result { at < @stems.size }
   claim every at, stem in @stems { result.has(at) == is_reached(positions, arrival, at, stem) }
 
@@ -166,7 +192,7 @@ pub fn Ties.continuing(self, positions: [Size], arrival: Arrival) -> List<Size> 
       if @stems[later].last is some((_, leg)) and leg.accepts(arrival) { found.push_unique(later) }
     }
 
-    if @stems[at].last is some((_, leg)) and leg.accepts(arrival) and leg.repeats {
+    if @stems[at].last is some((_, leg)) and leg.accepts(arrival) and leg is :one_or_more(_) {
       found.push_unique(at)
     }
   }
