@@ -14,6 +14,7 @@ import ./comparison { Comparison, Verdict, WrongLabelCount, was_compared_with_al
 import ./kinship { Kinship }
 import ./report
 import ./sheet { Mistake }
+import ./table_reader
 import ./terms { Terms }
 
 // Names relatives in a Chinese genealogy. Give a person by record number or by name.
@@ -137,13 +138,13 @@ fn run(command: Command) {
       book = load(clan, Book.parse)
       print_term(
         book,
-        load(terms, Terms.parse),
+        load(terms, table_reader.parse),
         find_person(book, speaker),
         find_person(book, relative),
       )
     }
     :compare(clan, terms, options) =>
-      print_comparison(load(clan, Book.parse), load(terms, Terms.parse), options)
+      print_comparison(load(clan, Book.parse), load(terms, table_reader.parse), options)
     :children(clan, person) => {
       book = load(clan, Book.parse)
       print_children(book, find_person(book, person))

@@ -1,7 +1,7 @@
 import random
 import ./records
+import ./table_reader
 import ./tests/helpers/samples { clan_text, terms_text }
-import ./terms { Terms }
 
 // What a keyboard, or text that's pasted from a web page, can leave in a cell.
 const spaces: List<Str> = [" ", "\t", "\u{a0}", "\u{2003}", "\u{3000}"]
@@ -30,7 +30,8 @@ fn padding(edit rng: random.Rng) -> Text {
 test "what can't be seen around a cell changes nothing that's read" (seed: u64) {
   clan = clan_text + "41,某,M,5,,,,,,,2 7 8,\n,,,,,,,,,,,\n"
   expect records.parse(padded(clan, seed)) == records.parse(clan)
-  expect Terms.parse(padded(terms_text, seed)).entries == Terms.parse(terms_text).entries
+  expect table_reader.parse(padded(terms_text, seed)).entries
+    == table_reader.parse(terms_text).entries
 }
 
 data Column { heading: Heading, place: u8 }
@@ -50,14 +51,13 @@ test "extra columns change nothing that's read, wherever they are" (extras: List
 
 // Otherwise one of the two would be passed over without a word.
 test "a column that's read can't be there twice" {
-  expect Terms.parse("path,term,{each("term", "path", " term")}\nfather,父,爹") fails Mistake {
-    line: 1,
-    message: "two columns have the same name",
-  }
+  expect table_reader.parse(
+    "path,term,{each("term", "path", " term")}\nfather,父,爹"
+  ) fails Mistake { line: 1, message: "two columns have the same name" }
 }
 
 test "nor can one that may be left out" {
-  expect Terms.parse("path,term,distance,distance\nfather,父,,same") fails Mistake {
+  expect table_reader.parse("path,term,distance,distance\nfather,父,,same") fails Mistake {
     line: 1,
     message: "two columns have the same name",
   }

@@ -2,6 +2,7 @@
 import random
 import server/scenarios { run_command, write_file }
 import ./clan { Line }
+import ./table_reader
 import ./tests/helpers/answers { HopLimit, all_answers, in_order }
 import ./tests/helpers/commands { with_book }
 import ./tests/helpers/invented { Shape, invent }
@@ -60,7 +61,7 @@ test "a row that fits no path changes no answer, however long it is" (
   var rng = random.new(seed)
   kin = ["father", "mother", "brother", "sister", "husband", "wife"]
   row = List.filled_by(length, _ => " > {kin[rng.below(kin.size)]}").join("")
-  longer = Terms.parse("{terms_text}brother > father{row},某,\n")
+  longer = table_reader.parse("{terms_text}brother > father{row},某,\n")
   before = all_answers(people, in_order(people))
   for pair, answer in all_answers(people, in_order(people), longer) {
     expect answer == before[pair]

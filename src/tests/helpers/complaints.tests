@@ -1,7 +1,7 @@
 // Says why a file is refused, as in "2: the name is missing", or else that it's "accepted".
 import ../../book { Book }
 import ../../sheet { Mistake }
-import ../../terms { Terms }
+import ../../table_reader
 import ./samples { clan_file, table_file }
 
 pub fn complaint<T: Owned>(file: Str, parse: fn(Str) -> T fails Mistake) -> Text {
@@ -11,4 +11,4 @@ pub fn complaint<T: Owned>(file: Str, parse: fn(Str) -> T fails Mistake) -> Text
 
 pub fn clan_complaint(rows: [Str]) -> Text { complaint(clan_file(rows), Book.parse) }
 
-pub fn table_complaint(rows: [Str]) -> Text { complaint(table_file(rows), Terms.parse) }
+pub fn table_complaint(rows: [Str]) -> Text { complaint(table_file(rows), table_reader.parse) }

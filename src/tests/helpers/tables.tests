@@ -1,13 +1,14 @@
 // Tables of terms, and paths to look up in them.
 import ../../birth { Seniority }
 import ../../steps { Kin, Step }
+import ../../table_reader
 import ../../terms { Terms }
 import ./samples { table_file, terms_text }
 
-pub const shipped_terms: Terms = Terms.parse(terms_text)
+pub const shipped_terms: Terms = table_reader.parse(terms_text)
 pub const no_terms: Terms = table_of([])
 
-pub fn table_of(rows: [Str]) -> Terms { Terms.parse(table_file(rows)) }
+pub fn table_of(rows: [Str]) -> Terms { table_reader.parse(table_file(rows)) }
 
 // The steps of a path that's written as in a table, such as "father > elder adoptive brother".
 pub fn path_of(text: Str) -> List<Step> {
