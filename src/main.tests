@@ -1,4 +1,4 @@
-// These tests run the real main on a simulated machine.
+// What every command shares: finding the people that it names, reporting a mistake, and the help.
 import server/scenarios { run_command, write_file }
 import ./tests/helpers/commands { refused, with_book }
 import ./tests/helpers/samples { clan_file }
@@ -44,52 +44,6 @@ test "a mistake is reported with its file and line" with scenarios {
     expect run_command("term clan bad 1 2") == refused("bad:1: there's no column named path")
     expect run_command("term gone terms 1 2") == refused("gone: no such file or folder")
     expect run_command("term clan terms").exit_code == 2
-  })
-}
-
-fn expect_table_refused(rows: [Str], message: Str) {
-  write_file("bad", rows.join("\n"))
-  for command in ["term clan bad 3 1", "compare clan bad"] {
-    expect run_command(command) == refused("bad:{message}")
-  }
-}
-
-test "a father's son has to be written as a brother" with scenarios {
-  with_book(
-    () => expect_table_refused(
-      ["path,term", "father,父亲", "father > son,兄弟"],
-      "3: write brother or sister for a father's child",
-    )
-  )
-}
-
-test "a general row is refused if it has no distance, could never fit or is hidden" with scenarios {
-  with_book(() => {
-    expect_table_refused(
-      ["path,term", "father,父亲", "father+,远祖"],
-      "3: a row with father+ or son+ needs a distance, such as same, 1 below or 5+ above, in a "
-        + "column named distance",
-    )
-    expect_table_refused(
-      [
-        "path,term,distance",
-        "father,父亲,",
-        "father+ > brother > son+ > elder son,族兄,same",
-        "father+ > brother > son+ > elder son,族侄,1 below",
-      ],
-      "4: this row can never fit at its distance: only a sibling, or a child on the way back down, "
-        + "can be elder or younger",
-    )
-    expect_table_refused(
-      [
-        "path,term,distance",
-        "father+ > brother > son+ > son,族祖,2+ above",
-        "father+ > brother > son+ > elder son,族伯,1+ above",
-        "father+ > brother > son+ > younger son,族叔祖,2 above",
-        "father,父亲,",
-      ],
-      "4: this row is never used, since line 2 covers it",
-    )
   })
 }
 
