@@ -56,9 +56,11 @@ fn why_impossible_at(row: [Pattern], distance: Distance) -> Text? {
     rise = least_rise + extra_fathers
     needs_sons = repeats(row, :son) and not distance.includes(rise)
     extra_sons = if needs_sons { max(rise - distance.nearest, 0) } else { 0 }
-    if distance.includes(rise - extra_sons) {
-      reason = try why_impossible(spelled_out(row, extra_fathers, extra_sons))
-      problem = "this row can never fit at its distance: {reason}"
+    if not distance.includes(rise - extra_sons) { continue }
+
+    match why_impossible(spelled_out(row, extra_fathers, extra_sons)) {
+      none => return none  // One acceptable spelling is enough.
+      some(reason) => problem = "this row can never fit at its distance: {reason}"
     }
   }
 
