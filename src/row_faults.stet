@@ -21,12 +21,13 @@ pub fn why_unusable(path: [Pattern], distance: Distance?) -> Text? {
   if distance is some(wanted) { why_impossible_at(path, wanted) } else { none }
 }
 
+// Returns none if these steps, of which none repeats, make an acceptable exact row.
 fn why_impossible(path: [Pattern]) -> Text? {
-  // This counts the generations that the path has gone up, and not yet come back down.
-  var height = 0
+  // The path has gone up from this many people, and hasn't yet come back to their generations.
+  var left_below = 0
   for at, pattern in path {
     is_child = pattern.kin is :son | :daughter
-    has_peer = pattern.kin is :brother | :sister or (is_child and height > 0)
+    has_peer = pattern.kin is :brother | :sister or (is_child and left_below > 0)
     if pattern.seniority is not none and not has_peer {
       return "only a sibling, or a child on the way back down, can be elder or younger"
     }
@@ -39,7 +40,7 @@ fn why_impossible(path: [Pattern]) -> Text? {
       return "write brother or sister for a father's child"
     }
 
-    height = max(height + pattern.kin.rise, 0)
+    left_below = max(left_below + pattern.kin.rise, 0)
   }
 
   none

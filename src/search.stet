@@ -8,8 +8,8 @@ part proofs/search
 
 import ./clan { Id }
 import ./proofs/routes {
-  are_closest_routes, represents, gives_way, height, is_closer, is_closest, is_descent, is_route,
-  is_through_mother, mothers,
+  are_closest_routes, represents, gives_way, generations_above, is_closer, is_closest, is_descent,
+  is_route, is_through_mother, mothers,
 }
 import ./ties { Ties, spare_route_stays_spare }
 import ./tree { Hop, Link, Tree, is_recorded }

@@ -6,7 +6,7 @@ import ../steps { Step, describes }
 import ../terms { Terms, fits, has_steps }
 import ../ties { Ties, spare_route_fits_no_row }
 import ../tree { Hop, Tree }
-import ./routes { height, is_closest }
+import ./routes { generations_above, is_closest }
 
 // The distance here is the route's, which is the one that's printed beside the term.
 pub proof fn general_term_has_its_rows_steps_and_distance(
@@ -23,7 +23,7 @@ pub proof fn general_term_has_its_rows_steps_and_distance(
         and entry.term == term.text
         and has_steps(relation.steps, entry.path)
         and entry.distance is some(distance)
-        and is_at(height(relation.route), distance)
+        and is_at(generations_above(relation.route), distance)
     }
   }
 
@@ -96,7 +96,7 @@ pub proof fn general_rows_change_no_exact_term(
 
 proof fn steps_rise_with_route(tree: Tree, route: [Hop], path: [Step]) {
   require describes(tree, route, path)
-  claim path.sum(step => step.kin.rise) == height(route)
+  claim path.sum(step => step.kin.rise) == generations_above(route)
 
   if path.last() is some(step) {
     steps_rise_with_route(tree, route[..route.size - step.kin.hop_count], path[..path.size - 1])

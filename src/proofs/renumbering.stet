@@ -11,7 +11,9 @@ import ../steps { Step, describes, latest_below }
 import ../terms { Terms, fits, is_term_for, like_paths_fit_same_rows, reads_the_same }
 import ../ties { Ties, like_routes_are_both_spare, spare_route_fits_no_row }
 import ../tree { Hop, Tree, is_recorded }
-import ./routes { gives_way, height, is_closest, is_descent, is_route, is_through_mother, mothers }
+import ./routes {
+  gives_way, generations_above, is_closest, is_descent, is_route, is_through_mother, mothers,
+}
 
 // A lookup in one book.
 pub spec data Lookup { book: Book, kinship: Kinship, speaker: Id, relative: Id, answer: Answer }
@@ -85,7 +87,8 @@ pub spec fn say_the_same(a: [Record], b: [Record], line: Line, shuffle: Shuffle)
 pub spec fn are_among(relations: [Relation], others: [Relation]) -> Bool {
   every relation in relations {
     any other in others {
-      other.term == relation.term and height(other.route) == height(relation.route)
+      other.term == relation.term
+        and generations_above(other.route) == generations_above(relation.route)
     }
   }
 }

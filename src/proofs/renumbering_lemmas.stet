@@ -61,7 +61,7 @@ proof fn moved_route_is_route(
 proof fn moved_route_has_same_measure(a: Tree, b: Tree, shuffle: Shuffle, route: [Hop]) {
   require is_same_tree(a, b, shuffle)
   claim mothers(b, shuffle.route(route)) == mothers(a, route)
-  claim height(shuffle.route(route)) == height(route)
+  claim generations_above(shuffle.route(route)) == generations_above(route)
   claim is_descent(shuffle.route(route)) == is_descent(route)
 
   if route.last() is some(hop) {
@@ -163,7 +163,8 @@ proof fn same_tree_has_same_terms(
 
   prove every relation in before {
     any other in after {
-      other.term == relation.term and height(other.route) == height(relation.route)
+      other.term == relation.term
+        and generations_above(other.route) == generations_above(relation.route)
     }
   } by {
     moved = shuffle.route(relation.route)

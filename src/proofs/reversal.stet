@@ -4,7 +4,7 @@ import ../kinship { Answer, Kinship, Relation, are_relations, is_given }
 import ../terms { Terms }
 import ../ties { Ties }
 import ../tree { Hop, Link, Tree, generations, is_recorded }
-import ./routes { gives_way, height, is_closest, is_descent, is_route, mothers }
+import ./routes { gives_way, generations_above, is_closest, is_descent, is_route, mothers }
 
 // For each path in a lookup, the reverse lookup has one in the same line that goes down as many
 // generations as it went up. It's that very path walked backwards, unless that's spare.
@@ -54,7 +54,7 @@ proof fn way_back_is_given(
     and are_relations(tree, terms, ties, b, a, back)
   claim every relation in there {
     is_given(tree, ties, back, way_back(relation.route))
-      and height(way_back(relation.route)) == -height(relation.route)
+      and generations_above(way_back(relation.route)) == -generations_above(relation.route)
   } by {
     way_back_is_closest(tree, a, b, relation.route)
     way_back_has_same_measure(tree, relation.route)
@@ -88,7 +88,7 @@ proof fn way_back_is_route(tree: Tree, start: Id, end: Id, route: [Hop]) {
 
 proof fn way_back_has_same_measure(tree: Tree, route: [Hop]) {
   claim mothers(tree, way_back(route)) == mothers(tree, route)
-  claim height(way_back(route)) == -height(route)
+  claim generations_above(way_back(route)) == -generations_above(route)
 
   if route.size > 0 { way_back_has_same_measure(tree, route[..route.size - 1]) }
 }

@@ -29,7 +29,8 @@ pub spec fn mothers(tree: Tree, route: [Hop]) -> Int {
   route.count(hop => is_through_mother(tree, hop))
 }
 
-pub spec fn height(route: [Hop]) -> Int {
+// The claims' own count of what `tree.generations` returns. Below is negative.
+pub spec fn generations_above(route: [Hop]) -> Int {
   route.count(hop => hop.link is :parent) - route.count(hop => hop.link is :child)
 }
 
@@ -53,7 +54,7 @@ pub spec fn is_closest(tree: Tree, start: Id, end: Id, route: [Hop]) -> Bool {
 // A route is given as it is, unless it's spare. Then a spare tie at its distance will do.
 pub spec fn represents(tree: Tree, ties: Ties, given: [Hop], route: [Hop]) -> Bool {
   given.size == route.size
-    and height(given) == height(route)
+    and generations_above(given) == generations_above(route)
     and (given == route or (ties.is_spare(tree, given) and ties.is_spare(tree, route)))
 }
 

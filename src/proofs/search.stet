@@ -14,7 +14,7 @@ spec fn is_measured(tree: Tree, ties: Ties, start: Id, trail: Trail) -> Bool {
     and trail.phase == phase_of(trail.route)
     and trail.hop_count == trail.route.size
     and trail.mother_count == mothers(tree, trail.route)
-    and trail.generations == height(trail.route)
+    and trail.generations == generations_above(trail.route)
     and ties.are_stems_of(tree, trail.route, trail.stems)
 }
 
@@ -57,7 +57,7 @@ proof fn one_more_hop(tree: Tree, route: [Hop], hop: Hop) {
   claim phase_of(route + [hop]) == phase_after(phase_of(route), hop.link)
   claim mothers(tree, route + [hop])
     == mothers(tree, route) + if is_through_mother(tree, hop) { 1 } else { 0 }
-  claim height(route + [hop]) == height(route) + hop.link.rise
+  claim generations_above(route + [hop]) == generations_above(route) + hop.link.rise
 }
 
 // Returns the position of a kept trail that stands in for the route.
