@@ -93,7 +93,7 @@ fn hides(earlier: Entry, later: Entry) -> Bool {
 
   earlier.path.size == later.path.size and every at, pattern in earlier.path {
     other = later.path[at]
-    pattern.repeats == other.repeats
-      and pattern.accepts(other.kin, other.needs_adoption, other.seniority)
+    pattern.accepts(other.kin, other.needs_adoption, other.seniority)
+      and pattern.repeats == other.repeats
   }
 }
