@@ -26,8 +26,7 @@
       can be true are never refused.
 
 ## Other rules
-- Birth order isn't inferred through a third person, or from two people's fathers. So in a row of
-  children that's `eldest first`, the first and the last needn't be comparable themselves.
+- In a row of children that's `eldest first`, the first and the last needn't be comparable themselves.
 - A record has room for one adoption, so an heir adopted twice shows only one.
 - Two parents count as married only if `spouses` says so. Otherwise they're related through their
   child, as in `son > mother`.
@@ -37,10 +36,10 @@
   distance. A step to a father, or to the mother of a child who has no father, counts as the start
   of `brother` or `sister`.
 - Within a line, paths with terms come first, and then the shortest. `compare` follows the order
-  of the clan's rows. If both lines have the same paths, they're printed once, as "both lines".
-- A path with no term is shown with the words of the row that would name it.
-- If several unranked children compete for too few ranks, the earliest born get them, and the message
-  names the first who is left over. The wrong record may be any of theirs, or a ranked sibling's.
+  of the clan's rows.
+- A refusal for blank ranks names one unranked child who doesn't fit. If several compete for too few
+  ranks, the earliest born get them, and it names the first who is left over. The wrong record may be
+  any of theirs, or a ranked sibling's.
 - A table is refused for an exact row that an earlier exact row hides, an order or an adoption on a
   step that can't have one, or `father > son` in place of `brother`.
 - Whether one general row hides another goes by their distances as they're written. So
@@ -51,10 +50,9 @@
 - The records can't tell 嫡母, 继母 and 庶母 apart, so book/terms.csv calls a father's wife 父之妻 if she
   isn't recorded as the speaker's mother. An earlier ancestor's wife is called as his son's mother
   is, such as 祖母.
-- legacy/kinship.py, book/terms.csv and book/clan.csv are invented, and stand for the editors' own.
 - Any month may have days 1 to 31, so that lunar dates can be written. There's no leap month, so
   give just the year for a birth in one.
-- A name that several people share has to be given as a number, and a person can't be looked up
-  from their own viewpoint. Names that differ only in case, or in how a character is encoded, count
-  as the same. A name that's also a record's number means that record.
+- A person can't be looked up from their own viewpoint.
+- Names that differ only in case, or in how a character is encoded, count as the same. A name that's
+  also a record's number means that record.
 - Control characters in a name or a term are printed as U+FFFD.
