@@ -11,7 +11,7 @@ import ./proofs/routes {
   are_closest_routes, represents, gives_way, generations_above, is_closer, is_closest, is_descent,
   is_route, is_through_mother, mothers,
 }
-import ./ties { Ties, spare_route_stays_spare }
+import ./ties { Arrival, Ties, spare_route_stays_spare }
 import ./tree { Hop, Link, Tree, is_recorded }
 
 table Phase {
@@ -163,7 +163,7 @@ fn extended(tree: Tree, ties: Ties, trail: Trail, position: Size, hop: Hop) -> T
     hop_count: trail.hop_count + 1,
     mother_count: trail.mother_count + if joins_mother_and_child(tree, hop) { 1 } else { 0 },
     generations: trail.generations + hop.link.rise,
-    stems: ties.continuing(tree, trail.stems, trail.last_hop(), hop),
+    stems: ties.continuing(trail.stems, Arrival(tree, trail.last_hop(), hop)),
     route: proof_only(trail.route + [hop]),
   }
 }

@@ -141,9 +141,9 @@ pub spec fn Ties.are_stems_of(self, tree: Tree, route: [Hop], positions: [Size])
 pub fn Ties.first_stems(self) -> List<Size> { [0] }
 
 // All that a leg can ask about a hop.
-data Arrival { kin: Kin, is_at_shared_parent: Bool }
+pub type Arrival { kin: Kin, is_at_shared_parent: Bool }
 
-fn Arrival.new(tree: Tree, previous: Hop?, hop: Hop) -> Arrival {
+pub fn Arrival.new(tree: Tree, previous: Hop?, hop: Hop) -> Arrival {
   Arrival {
     kin: kin_after(tree, previous, hop),
     is_at_shared_parent: reaches_shared_parent(tree, hop),
@@ -164,18 +164,8 @@ spec fn is_reached(positions: [Size], arrival: Arrival, at: Int, stem: Stem) -> 
       or (leg is :one_or_more(_) and any each in positions { each == at }))
 }
 
-// Given the stems that a route takes and its last hop, returns those that it takes with one more.
-pub fn Ties.continuing(
-  self,
-  tree: Tree,
-  positions: [Size],
-  previous: Hop?,
-  hop: Hop,
-) -> List<Size> {
-  @reached(positions, Arrival(tree, previous, hop))
-}
-
-fn Ties.reached(self, positions: [Size], arrival: Arrival) -> List<Size> {
+// Given the stems that a route takes, returns those that it takes with one more hop.
+pub fn Ties.continuing(self, positions: [Size], arrival: Arrival) -> List<Size> {
   claim every at in result { at < @stems.size }
   claim every at, stem in @stems { result.has(at) == is_reached(positions, arrival, at, stem) }
 
